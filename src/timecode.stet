@@ -1,0 +1,117 @@
+// Drop-frame timecode: its labels, and the frame numbers that they stand for.
+//
+// Labels count 30 (or 60) frames to the second, but the video runs slower than that by one part in
+// 1,001. To keep pace with the clock, the first 2 (or 4) labels of each minute are skipped, except
+// in every tenth minute. No picture is dropped, so frame numbers have no gaps.
+
+must not panic
+
+// `nominal` is how many frames a label counts to the second, and `dropped` is how many labels a
+// minute skips.
+pub table Rate | title: Str | nominal: Int | dropped: Int {
+  fps_29_97    | "29.97"    | 30           | 2
+  fps_59_94    | "59.94"    | 60           | 4
+}
+
+// A frame's position, counting from 0 at 00:00:00;00. The limit is a day at the faster rate.
+pub type Frame = Int where 0 <= it < 5_178_816
+
+// A label that drop-frame counting reaches. No other kind can be made.
+pub type Label {
+  pub readonly rate: Rate,
+  pub readonly hours: u8,
+  pub readonly minutes: u8,
+  pub readonly seconds: u8,
+  pub readonly frames: u8,
+}
+  claim is_counted(@rate, @hours, @minutes, @seconds, @frames)
+
+pub table Problem | message: Str {
+  out_of_range    | "the hours, minutes, seconds or frames are out of range"
+  skipped         | "drop-frame counting skips this label"
+}
+
+// The rule for labels, with its numbers written out so that it doesn't depend on Rate's columns.
+spec fn is_counted(rate: Rate, hours: Int, minutes: Int, seconds: Int, frames: Int) -> Bool {
+  is_dropping = seconds == 0 and minutes % 10 != 0
+  hours < 24 and minutes < 60 and seconds < 60 and match rate {
+    :fps_29_97 => frames < 30 and not (is_dropping and frames < 2)
+    :fps_59_94 => frames < 60 and not (is_dropping and frames < 4)
+  }
+}
+
+fn Rate.frames_per_short_minute(self) -> Int { 60 * @nominal - @dropped }
+
+fn Rate.frames_per_ten_minutes(self) -> Int { 600 * @nominal - 9 * @dropped }
+
+pub fn Rate.frames_per_day(self) -> Int { 24 * 6 * @frames_per_ten_minutes() }
+
+pub fn Label.new(rate: Rate, hours: u8, minutes: u8, seconds: u8, frames: u8) -> Label {
+  claim succeeds == is_counted(rate, hours, minutes, seconds, frames)
+
+  if hours >= 24 or minutes >= 60 or seconds >= 60 or frames >= rate.nominal {
+    fail Problem.out_of_range
+  }
+
+  if frames < rate.dropped and seconds == 0 and minutes % 10 != 0 { fail Problem.skipped }
+  Label { rate, hours, minutes, seconds, frames }
+}
+
+pub fn Label.frame(self) -> Frame {
+  claim result < @rate.frames_per_day()
+
+  minutes = 60 * Int(@hours) + Int(@minutes)
+  skipped = @rate.dropped * (minutes - minutes / 10)
+  (60 * minutes + Int(@seconds)) * @rate.nominal + Int(@frames) - skipped
+}
+
+pub fn Rate.label(self, frame: Frame) -> Label {
+  require frame < @frames_per_day()
+  claim result.rate == self and result.frame() == frame
+
+  // Each arm gets its own copy of the arithmetic, in which every divisor is a constant.
+  match self {
+    :fps_29_97 => label_at(:fps_29_97, frame)
+    :fps_59_94 => label_at(:fps_59_94, frame)
+  }
+}
+
+inline fn label_at(rate: Rate, frame: Frame) -> Label {
+  require frame < rate.frames_per_day()
+
+  // Ten minutes are one full minute and nine short ones. Without their first `dropped` frames,
+  // they're ten short ones.
+  tens = frame / rate.frames_per_ten_minutes()
+  in_tens = frame % rate.frames_per_ten_minutes()
+  minute = max(in_tens - rate.dropped, 0) / rate.frames_per_short_minute()
+  in_minute = in_tens - minute * rate.frames_per_short_minute()
+  Label {
+    rate,
+    hours: u8(tens / 6),
+    minutes: u8(tens % 6 * 10 + minute),
+    seconds: u8(in_minute / rate.nominal),
+    frames: u8(in_minute % rate.nominal),
+  }
+}
+
+pub proof fn label_survives_round_trip(label: Label) {
+  claim label.rate.label(label.frame()) == label
+}
+
+// With the round trips, this makes a frame's number the count of the labels before its own.
+pub proof fn later_label_is_later_frame(a: Label, b: Label) {
+  require a.rate == b.rate
+
+  claim (a.frame() < b.frame()) == (face_value(a) < face_value(b))
+}
+
+// Read as a time of day, a label is never as much as 0.2 s from when its frame is shown.
+pub proof fn labels_keep_pace_with_clock(label: Label) {
+  claim (1001 * label.frame() - 1000 * face_value(label)).abs() < 200 * label.rate.nominal
+}
+
+// The time that a label seems to give, in nominal frames.
+spec fn face_value(label: Label) -> Int {
+  (3600 * Int(label.hours) + 60 * Int(label.minutes) + Int(label.seconds)) * label.rate.nominal
+    + Int(label.frames)
+}

@@ -1,0 +1,40 @@
+test "well-known frame numbers" {
+  expect Label(:fps_29_97, 0, 0, 0, 0).frame() == 0
+  expect Label(:fps_29_97, 0, 0, 59, 29).frame() == 1799
+  expect Label(:fps_29_97, 0, 1, 0, 2).frame() == 1800
+  expect Label(:fps_29_97, 0, 10, 0, 0).frame() == 17_982
+  expect Label(:fps_29_97, 1, 0, 0, 0).frame() == 107_892
+  expect Label(:fps_29_97, 23, 59, 59, 29).frame() == 2_589_407
+  expect Label(:fps_59_94, 0, 1, 0, 4).frame() == 3600
+  expect Label(:fps_59_94, 1, 0, 0, 0).frame() == 215_784
+  expect Label(:fps_59_94, 23, 59, 59, 59).frame() == 5_178_815
+}
+
+test "a field that's out of range is rejected" {
+  expect Label(:fps_29_97, 24, 0, 0, 0) fails :out_of_range
+  expect Label(:fps_29_97, 0, 60, 0, 0) fails :out_of_range
+  expect Label(:fps_29_97, 0, 0, 60, 0) fails :out_of_range
+  expect Label(:fps_29_97, 0, 0, 0, 30) fails :out_of_range
+  expect Label(:fps_59_94, 0, 0, 0, 60) fails :out_of_range
+}
+
+// The plain version: tick through a day as a timecode generator does, and count the frames.
+test "every label of a day matches a plain count" {
+  (rate, per_second, dropped) = each((Rate.fps_29_97, 30, 2), (Rate.fps_59_94, 60, 4))
+  var count = 0
+  for second in 0..24 * 3600 {
+    (hours, minutes, seconds) = (u8(second / 3600), u8(second / 60 % 60), u8(second % 60))
+    for frames in 0..per_second {
+      if second % 60 == 0 and second % 600 != 0 and frames < dropped {
+        expect Label(rate, hours, minutes, seconds, u8(frames)) fails :skipped
+        continue
+      }
+
+      label = Label(rate, hours, minutes, seconds, u8(frames))
+      expect label.frame() == count and rate.label(count) == label
+      count += 1
+    }
+  }
+
+  expect count == rate.frames_per_day()
+}
