@@ -27,6 +27,8 @@ pub type Label {
   claim is_counted(@rate, @hours, @minutes, @seconds, @frames)
 
 pub table Problem | message: Str {
+  malformed       | "expected a label of the form HH:MM:SS;FF"
+  non_drop        | "this label isn't drop-frame, which has a semicolon before the frames"
   out_of_range    | "the hours, minutes, seconds or frames are out of range"
   skipped         | "drop-frame counting skips this label"
 }
@@ -56,6 +58,35 @@ pub fn Label.new(rate: Rate, hours: u8, minutes: u8, seconds: u8, frames: u8) ->
   if frames < rate.dropped and seconds == 0 and minutes % 10 != 0 { fail Problem.skipped }
   Label { rate, hours, minutes, seconds, frames }
 }
+
+// Reads a label in the form HH:MM:SS;FF.
+pub fn Label.parse(rate: Rate, text: [u8]) -> Label {
+  // It accepts only what `bytes` writes. `text_is_read_back` says that it accepts all of that.
+  claim if succeeds { result.rate == rate and result.bytes()[..] == text }
+
+  if text.size != 11 or text[2] != ':' or text[5] != ':' { fail Problem.malformed }
+  hours = read_two_digits(text[0], text[1])
+  minutes = read_two_digits(text[3], text[4])
+  seconds = read_two_digits(text[6], text[7])
+  frames = read_two_digits(text[9], text[10])
+  if text[8] == ':' { fail Problem.non_drop }
+  if text[8] != ';' { fail Problem.malformed }
+  Label(rate, hours, minutes, seconds, frames)
+}
+
+inline fn read_two_digits(tens: u8, ones: u8) -> u8 {
+  if not tens.is_digit() or not ones.is_digit() { fail Problem.malformed }
+  10 * (tens - '0') + (ones - '0')
+}
+
+// Returns the label as HH:MM:SS;FF.
+pub fn Label.bytes(self) -> [u8; 11] {
+  (h, m) = (two_digits(@hours), two_digits(@minutes))
+  (s, f) = (two_digits(@seconds), two_digits(@frames))
+  [h[0], h[1], ':', m[0], m[1], ':', s[0], s[1], ';', f[0], f[1]]
+}
+
+inline fn two_digits(number: u8) -> [u8; 2] { ['0' + number / 10, '0' + number % 10] }
 
 pub fn Label.frame(self) -> Frame {
   claim result < @rate.frames_per_day()
@@ -92,6 +123,10 @@ inline fn label_at(rate: Rate, frame: Frame) -> Label {
     seconds: u8(in_minute / rate.nominal),
     frames: u8(in_minute % rate.nominal),
   }
+}
+
+pub proof fn text_is_read_back(label: Label) {
+  claim Label.parse(label.rate, label.bytes()) == label
 }
 
 pub proof fn label_survives_round_trip(label: Label) {

@@ -18,6 +18,25 @@ test "a field that's out of range is rejected" {
   expect Label(:fps_59_94, 0, 0, 0, 60) fails :out_of_range
 }
 
+test "a label is read and written as HH:MM:SS;FF" {
+  label = Label(:fps_29_97, 12, 34, 56, 7)
+  expect Label.parse(:fps_29_97, "12:34:56;07") == label
+  expect label.bytes()[..] == "12:34:56;07".bytes
+}
+
+test "text of any other form is rejected" {
+  text = each("", "0:00:00;00", "00:00:00;000", "00;00;00;00", "00:00:00.00", "00:0a:00;00")
+  expect Label.parse(:fps_29_97, text) fails :malformed
+  expect Label.parse(:fps_29_97, "+1:00:00;00") fails :malformed
+  expect Label.parse(:fps_29_97, "01:00:00:00") fails :non_drop
+}
+
+test "which labels are skipped depends on the rate" {
+  expect Label.parse(:fps_29_97, "00:01:00;01") fails :skipped
+  expect Label.parse(:fps_29_97, "00:01:00;03").frame() == 1801
+  expect Label.parse(:fps_59_94, "00:01:00;03") fails :skipped
+}
+
 // The plain version: tick through a day as a timecode generator does, and count the frames.
 test "every label of a day matches a plain count" {
   (rate, per_second, dropped) = each((Rate.fps_29_97, 30, 2), (Rate.fps_59_94, 60, 4))
