@@ -1,0 +1,71 @@
+// The packed keyframe format. Its numbers are little-endian.
+//
+//   4 bytes       "HFKF"
+//   1 byte        the version, which is 1
+//   1 byte        the frame rate: 30 for 29.97, or 60 for 59.94
+//   8 bytes       how many keyframes there are
+//   2 bytes each  their times in seconds, as IEEE 754 binary16, from zero to infinity
+//   4 bytes       the CRC-32 of all that comes before it
+
+must only panic explicitly
+
+import crc
+import ./stored_time { StoredTime }
+import ./timecode { Rate }
+
+const magic = "HFKF"
+const version: u8 = 1
+const version_at = 4
+const rate_at = 5
+const count_at = 6
+const header_size = 14
+const checksum_size = 4
+
+pub data Track { rate: Rate, times: List<StoredTime> }
+
+pub table Damage  | message: Str {
+  not_packed      | "this isn't a packed keyframe file"
+  unknown_version | "the file is of a version that this program can't read"
+  wrong_size      | "the file is cut short, or its size doesn't match its count of keyframes"
+  wrong_checksum  | "the file is damaged: its checksum doesn't match"
+  unknown_rate    | "the file's frame rate is neither 29.97 nor 59.94"
+  impossible_time | "the file has a time that's negative or not a number"
+}
+
+pub fn encode(track: Track) -> List<u8> {
+  var file = copy magic.bytes
+  file.push(version)
+  file.push(u8(track.rate.nominal))
+  file.put_le64(u64(track.times.size))
+  for time in track.times { file.put_le16(time.bits) }
+  file.put_le32(crc.crc32(0, file))
+  file
+}
+
+pub fn decode(file: [u8]) -> Track fails Damage {
+  claim never panics
+
+  if not file.starts_with(magic) { fail :not_packed }
+  if file.size < header_size + checksum_size { fail :wrong_size }
+  if file[version_at] != version { fail :unknown_version }
+
+  // The count is only compared with the file's size, so a false one can't fill memory.
+  checksum_at = file.size - checksum_size
+  body = file[header_size..checksum_at]
+  count = body.size / 2
+  if body.size % 2 != 0 or file.load_le64(count_at) != u64(count) { fail :wrong_size }
+  if file.load_le32(checksum_at) != crc.crc32(0, file[..checksum_at]) { fail :wrong_checksum }
+
+  rate: Rate = match file[rate_at] {
+    30 => :fps_29_97
+    60 => :fps_59_94
+    else => fail :unknown_rate
+  }
+
+  var times = List<StoredTime>()
+  for i in 0..count {
+    times.push(StoredTime.from_bits(body.load_le16(2 * i)) else fail :impossible_time)
+  }
+
+  Track { rate, times }
+}
