@@ -32,7 +32,25 @@ pub table Damage  | message: Str {
   impossible_time | "the file has a time that's negative or not a number"
 }
 
+// Whether the file is this track in the layout above.
+spec fn holds(file: [u8], track: Track) -> Bool {
+  file.size == 18 + 2 * track.times.size
+    and has_header(file, track)
+    and (every i, time in track.times { file.load_le16(14 + 2 * i) == time.bits })
+    and file.load_le32(file.size - 4) == crc.crc32_of(0, file[..file.size - 4])
+}
+
+spec fn has_header(file: [u8], track: Track) -> Bool {
+  file.size >= 14
+    and file[..4] == "HFKF".bytes
+    and file[4] == 1
+    and file[5] == track.rate.nominal
+    and file.load_le64(6) == track.times.size
+}
+
 pub fn encode(track: Track) -> List<u8> {
+  claim holds(result, track)
+
   var file = copy magic.bytes
   file.push(version)
   file.push(u8(track.rate.nominal))
@@ -44,6 +62,10 @@ pub fn encode(track: Track) -> List<u8> {
 
 pub fn decode(file: [u8]) -> Track fails Damage {
   claim never panics
+  claim if succeeds { holds(file, result) }
+  claim every track: Track {
+    if holds(file, track) { succeeds and result == track }
+  }
 
   if not file.starts_with(magic) { fail :not_packed }
   if file.size < header_size + checksum_size { fail :wrong_size }
@@ -69,3 +91,5 @@ pub fn decode(file: [u8]) -> Track fails Damage {
 
   Track { rate, times }
 }
+
+pub proof fn track_survives_round_trip(track: Track) { claim decode(encode(track)) == track }
