@@ -13,6 +13,15 @@ pub table Rate | title: Str | nominal: Int | dropped: Int {
   fps_59_94    | "59.94"    | 60           | 4
 }
 
+pub Rate is Shown {
+  fn text(self) -> Text { @title }
+}
+
+pub Rate is FromText {
+  misfit = "must be 29.97 or 59.94"
+  fn read(text: Str) -> Rate? { Rate.all.first_where(rate => rate.title == text) }
+}
+
 // A frame's position, counting from 0 at 00:00:00;00. The limit is a day at the faster rate.
 pub type Frame = Int where 0 <= it < 5_178_816
 
