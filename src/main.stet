@@ -5,15 +5,20 @@ must only panic explicitly
 import cli
 import io
 import system
+import ./audit
 import ./keyframes { BadLine, Keyframe }
 import ./packed
+import ./report
 import ./timecode { Rate }
 
+// These follow diff.
+const exit_moved: u8 = 1
 const exit_trouble: u8 = 2
 
 // Finds the drop-frame keyframes that change frame when their times are stored as 16-bit floats.
 type Command =
-  | pack(labels: cli.File, PackOptions)  // store the times of a file of labels, one to a line
+  | pack(labels: cli.File, PackOptions)        // store the times of a file of labels, one to a line
+  | audit(packed: cli.File, labels: cli.File)  // list the keyframes that changed frame
 
 Command is cli.Cli
 
@@ -51,9 +56,38 @@ fn pack(labels: Path, out: Path, rate: Rate) -> u8 {
   0
 }
 
+fn print_moves(packed_file: Path, labels: Path) -> u8 {
+  // Nothing is listed until both files have been accepted whole.
+  claim before io.with_stdout(_) { packed.decode returned _ and read_keyframes returned _ }
+
+  track = packed.decode(io.reader(packed_file).read_all()) catch packed.Damage(damage) {
+    fail Refused { message: "{packed_file}: {damage.message}" }
+  }
+
+  originals = read_keyframes(labels, track.rate)
+  if originals.size != track.times.size {
+    count = originals.size.with_noun("keyframe", "keyframes")
+    fail Refused { message: "{labels} has {count}, but {packed_file} has {track.times.size}" }
+  }
+
+  moves = audit.find_moves(originals, track)
+  io.with_stdout(add => {
+    var line = List<u8>()
+    for move in moves {
+      line.clear()
+      report.add_move(edit line, originals[move.position], move.new_label)
+      add(line)
+    }
+  })
+
+  io.print_error(report.summary(moves.size, originals.size))
+  if moves.is_empty() { 0 } else { exit_moved }
+}
+
 fn run(command: Command) -> u8 {
   match command {
     :pack(labels, options) => pack(labels.path(), options.out.path(), options.rate)
+    :audit(packed_file, labels) => print_moves(packed_file.path(), labels.path())
   }
 }
 

@@ -1,7 +1,7 @@
 // These tests run the real main on a simulated machine.
 import server/scenarios {
   CommandResult, check_all_or_nothing, check_concurrent, read_file, read_file_bytes, run_command,
-  write_file,
+  start_command, write_file,
 }
 
 const show = "00:00:01;00\n00:10:00;05\n01:00:01;01\n19:00:00;00\n"
@@ -63,6 +63,78 @@ test "pack needs labels to read, and won't write over them" with scenarios {
   })
 }
 
+fn pack_and_audit(labels: Str, options: Str = "") -> CommandResult {
+  write_file("labels.txt", labels)
+  expect run_command("pack labels.txt -o labels.hfk {options}") == CommandResult {}
+  run_command("audit labels.hfk labels.txt")
+}
+
+test "audit lists the old and new labels, and exits with 1" with scenarios {
+  listed = """
+    line 2: 00:10:00;05 -> 00:10:00;00 (-5 frames)
+    line 3: 01:00:01;01 -> 01:00:02;00 (+29 frames)
+    line 4: 19:00:00;00 -> infinity (too late for a 16-bit float)
+
+    """
+  with_tool(() => {
+    expect pack_and_audit(show)
+      == CommandResult { exit_code: 1, stdout: listed, stderr: "3 of 4 keyframes changed frame\n" }
+  })
+}
+
+test "audit exits with 0 if nothing moved" with scenarios {
+  with_tool(() => {
+    expect pack_and_audit("00:01:00;02\n")
+      == CommandResult { stderr: "0 of 1 keyframe changed frame\n" }
+    expect pack_and_audit("") == CommandResult { stderr: "0 of 0 keyframes changed frame\n" }
+  })
+}
+
+test "audit takes its rate from the packed file, and counts blank lines" with scenarios {
+  with_tool(() => {
+    labels = "\n00:00:00;59\n\n00:01:00;04\n00:01:00;05\n00:01:40;46\n00:01:40;47\n"
+    expect pack_and_audit(labels, "--rate 59.94").stdout.lines() == [
+      "line 5: 00:01:00;05 -> 00:01:00;04 (-1 frame)",
+      "line 6: 00:01:40;46 -> 00:01:40;47 (+1 frame)",
+    ]
+  })
+}
+
+test "audit lists nothing if either file is at fault" with scenarios {
+  with_tool(() => {
+    expect run_command("pack show.txt -o show.hfk") == CommandResult {}
+    expect run_command("audit x show.txt") == refusal("x: no such file or folder")
+    expect run_command("audit show.txt show.hfk")
+      == refusal("show.txt: this isn't a packed keyframe file")
+
+    write_file("skipped.txt", show.replace("19:00", "19:01"))
+    expect run_command("audit show.hfk skipped.txt")
+      == refusal("skipped.txt:4: drop-frame counting skips this label")
+
+    write_file("short.txt", "00:10:00;05\n")
+    expect run_command("audit show.hfk short.txt")
+      == refusal("short.txt has 1 keyframe, but show.hfk has 4")
+    write_file("long.txt", "{show}00:10:00;05\n")
+    expect run_command("audit show.hfk long.txt")
+      == refusal("long.txt has 5 keyframes, but show.hfk has 4")
+
+    var damaged = read_file_bytes("show.hfk") else panic("no packed file")
+    damaged[14] ^= 1
+    write_file("show.hfk", damaged)
+    expect run_command("audit show.hfk show.txt")
+      == refusal("show.hfk: the file is damaged: its checksum doesn't match")
+  })
+}
+
+test "a reader that goes away ends the audit with 141" with scenarios {
+  with_tool(() => {
+    expect run_command("pack show.txt -o show.hfk") == CommandResult {}
+    process = start_command("audit show.hfk show.txt")
+    process.close_output()
+    expect process.wait_for_exit(1m) == 141
+  })
+}
+
 test "whatever fails, the packed file is the old one or the new one" with scenarios {
   with_tool(() => {
     expect run_command("pack show.txt -o show.hfk --rate 59.94") == CommandResult {}
@@ -73,6 +145,7 @@ test "whatever fails, the packed file is the old one or the new one" with scenar
 table Concurrent | arguments: Str {
   pack           | "pack show.txt -o show.hfk"
   pack_fast      | "pack show.txt -o show.hfk --rate 59.94"
+  audit          | "audit show.hfk show.txt"
 }
 
 test "two commands at once act as if one ran after the other" (
