@@ -67,7 +67,8 @@ fn print_moves(packed_file: Path, labels: Path) -> u8 {
   originals = read_keyframes(labels, track.rate)
   if originals.size != track.times.size {
     count = originals.size.with_noun("keyframe", "keyframes")
-    fail Refused { message: "{labels} has {count}, but {packed_file} has {track.times.size}" }
+    stored = track.times.size.with_commas()
+    fail Refused { message: "{labels} has {count}, but {packed_file} has {stored}" }
   }
 
   moves = audit.find_moves(originals, track)

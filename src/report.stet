@@ -25,5 +25,7 @@ pub fn add_move(edit out: List<u8>, original: Keyframe, new_label: Label?) {
 }
 
 pub fn summary(moved: Size, total: Size) -> Text {
-  "{moved} of {total.with_noun("keyframe", "keyframes")} changed frame"
+  "{moved.with_commas()} of {total.with_noun("keyframe", "keyframes")} changed frame"
 }
+
+expect summary(1000, 2000) == "1,000 of 2,000 keyframes changed frame"
