@@ -42,6 +42,33 @@ test "a skipped label is rejected by its line, and nothing is written" with scen
   })
 }
 
+table BadText | text: Str                  | problem: timecode.Problem {
+  non_drop    | "01:00:00:00"              | :non_drop
+  cut_short   | "00:00:01;0"               | :malformed
+  extra_digit | "00:00:01;000"             | :malformed
+  two_labels  | "00:00:01;00 00:01:00;00"  | :malformed
+  lone_cr     | "00:00:01;00\r00:00:02;00" | :malformed
+  late_mark   | "\u{feff}00:00:01;00"      | :malformed
+  comment     | "# 00:00:01;00"            | :malformed
+  hour_24     | "24:00:00;00"              | :out_of_range
+  skipped     | "00:01:00;01"              | :skipped
+}
+
+// The other lines match show.hfk, so an audit that passed over the bad one would list something.
+test "a line that isn't one label stops both commands, even as the last line" with scenarios {
+  bad = each(BadText.all)
+  ending = each("", "\n", "\nanother bad line\n")
+  with_tool(() => {
+    expect run_command("pack show.txt -o show.hfk") == CommandResult {}
+    before = read_file_bytes("show.hfk")
+
+    write_file("bad.txt", "{show}{bad.text}{ending}")
+    expect run_command("audit show.hfk bad.txt") == refusal("bad.txt:5: {bad.problem.message}")
+    expect run_command("pack bad.txt -o show.hfk") == refusal("bad.txt:5: {bad.problem.message}")
+    expect read_file_bytes("show.hfk") == before
+  })
+}
+
 test "--rate chooses how labels are counted" with scenarios {
   with_tool(() => {
     write_file("fast.txt", "00:00:00;30\n")
@@ -97,6 +124,83 @@ test "audit takes its rate from the packed file, and counts blank lines" with sc
       "line 5: 00:01:00;05 -> 00:01:00;04 (-1 frame)",
       "line 6: 00:01:40;46 -> 00:01:40;47 (+1 frame)",
     ]
+  })
+}
+
+test "a label that repeats is packed and listed each time" with scenarios {
+  with_tool(() => {
+    expect pack_and_audit("00:10:00;05\n00:10:00;05\n").stdout.lines() == [
+      "line 1: 00:10:00;05 -> 00:10:00;00 (-5 frames)",
+      "line 2: 00:10:00;05 -> 00:10:00;00 (-5 frames)",
+    ]
+    expect packed_bits("labels.hfk") == [0x60B0, 0x60B0]
+  })
+}
+
+test "audit goes by the stored times, even if the labels were edited since" with scenarios {
+  with_tool(() => {
+    write_file("then.txt", "00:00:02;00\n00:10:00;05\n")
+    expect run_command("pack then.txt -o then.hfk") == CommandResult {}
+
+    write_file("now.txt", "00:00:01;00\n00:10:00;00\n")
+    expect run_command("audit then.hfk now.txt") == CommandResult {
+      exit_code: 1,
+      stdout: "line 1: 00:00:01;00 -> 00:00:02;00 (+30 frames)\n",
+      stderr: "1 of 2 keyframes changed frame\n",
+    }
+  })
+}
+
+// The model's labels, worked by hand: each one's frame, its stored time, and where that lands.
+table Sample | label: Str    | frame: Int | bits: u16 | landing: Sample? {
+  one_second | "00:00:01;00" | 30         | 0x3C01    | :one_second
+  ten        | "00:10:00;00" | 17_982     | 0x60B0    | :ten
+  after_ten  | "00:10:00;01" | 17_983     | 0x60B0    | :ten
+  too_late   | "19:00:00;00" | 2_049_948  | 0x7C00    | none
+}
+
+table Layout | before: Str | after: Str {
+  plain      | ""          | "\n"
+  windows    | ""          | "\r\n"
+  padded     | " \t"       | "\t \n"
+  spaced     | "\n \r\n"   | "\n"
+}
+
+// A keyframe that was packed from `stored`, and is audited against `original`.
+data Row { stored: Sample, original: Sample, layout: Layout }
+type Rows = List<Row> where it.size <= 12
+
+fn plain_change(row: Row) -> Text? {
+  landing = row.stored.landing else return "infinity (too late for a 16-bit float)"
+  shift = landing.frame - row.original.frame
+  if shift == 0 { return none }
+  sign = if shift > 0 { "+" } else { "" }
+  "{landing.label} ({sign}{shift} {if shift.abs() == 1 { "frame" } else { "frames" }})"
+}
+
+test "both commands agree with a plain model" (rows: Rows, has_mark: Bool) with scenarios {
+  var stored: Text = if has_mark { "\u{feff}" } else { "" }
+  var originals = copy stored, listed = "", moved = 0
+  for row in rows {
+    stored.add("{row.layout.before}{row.stored.label}{row.layout.after}")
+    originals.add("{row.layout.before}{row.original.label}{row.layout.after}")
+    if plain_change(row) is some(change) {
+      listed.add("line {originals.count("\n")}: {row.original.label} -> {change}\n")
+      moved += 1
+    }
+  }
+
+  with_tool(() => {
+    write_file("stored.txt", stored)
+    expect run_command("pack stored.txt -o stored.hfk") == CommandResult {}
+    expect packed_bits("stored.hfk") == rows.map(row => row.stored.bits)
+
+    write_file("originals.txt", originals)
+    expect run_command("audit stored.hfk originals.txt") == CommandResult {
+      exit_code: if moved == 0 { 0 } else { 1 },
+      stdout: listed,
+      stderr: "{moved} of {rows.size.with_noun("keyframe", "keyframes")} changed frame\n",
+    }
   })
 }
 
