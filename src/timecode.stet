@@ -68,8 +68,49 @@ pub fn Label.new(rate: Rate, hours: u8, minutes: u8, seconds: u8, frames: u8) ->
   Label { rate, hours, minutes, seconds, frames }
 }
 
+// Whether the text is a counted label in the form HH:MM:SS;FF, with nothing before or after it.
+pub spec fn is_label(rate: Rate, text: [u8]) -> Bool {
+  has_form(text)
+    and is_counted(rate, field(text, 0), field(text, 3), field(text, 6), field(text, 9))
+}
+
+// Whether the text is this label in the form HH:MM:SS;FF.
+pub spec fn spells(text: [u8], label: Label) -> Bool {
+  has_form(text)
+    and field(text, 0) == label.hours
+    and field(text, 3) == label.minutes
+    and field(text, 6) == label.seconds
+    and field(text, 9) == label.frames
+}
+
+spec fn has_form(text: [u8]) -> Bool {
+  text.size == 11
+    and text[2] == ':'
+    and text[5] == ':'
+    and text[8] == ';'
+    and is_field(text, 0)
+    and is_field(text, 3)
+    and is_field(text, 6)
+    and is_field(text, 9)
+}
+
+spec fn is_field(text: [u8], at: Int) -> Bool {
+  require 0 <= at < text.size - 1
+
+  '0' <= text[at] <= '9' and '0' <= text[at + 1] <= '9'
+}
+
+spec fn field(text: [u8], at: Int) -> Int {
+  require 0 <= at < text.size - 1
+
+  10 * (Int(text[at]) - '0') + (Int(text[at + 1]) - '0')
+}
+
 // Reads a label in the form HH:MM:SS;FF.
 pub fn Label.parse(rate: Rate, text: [u8]) -> Label {
+  claim succeeds == is_label(rate, text)
+  claim if succeeds { spells(text, result) }
+
   // It accepts only what `bytes` writes. `text_is_read_back` says that it accepts all of that.
   claim if succeeds { result.rate == rate and result.bytes()[..] == text }
 
@@ -90,6 +131,8 @@ inline fn read_two_digits(tens: u8, ones: u8) -> u8 {
 
 // Returns the label as HH:MM:SS;FF.
 pub fn Label.bytes(self) -> [u8; 11] {
+  claim spells(result, self)
+
   (h, m) = (two_digits(@hours), two_digits(@minutes))
   (s, f) = (two_digits(@seconds), two_digits(@frames))
   [h[0], h[1], ':', m[0], m[1], ':', s[0], s[1], ';', f[0], f[1]]
