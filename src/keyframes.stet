@@ -2,6 +2,9 @@
 
 must only panic explicitly
 
+import io
+import system
+import ./lines { lines_in }
 import ./packed { Track }
 import ./stored_time { StoredTime }
 import ./timecode { Label, Problem, Rate }
@@ -16,23 +19,76 @@ spec fn is_good_line(rate: Rate, text: [u8]) -> Bool {
   text.trim().is_empty() or timecode.is_label(rate, text.trim())
 }
 
+// Whether there's one keyframe for each line that isn't blank, in order, with its number and label.
+spec fn come_from(keyframes: [Keyframe], rate: Rate, texts: [List<u8>]) -> Bool {
+  text = texts.last() else return keyframes.is_empty()
+  earlier = texts[..texts.size - 1]
+  if text.trim().is_empty() { return come_from(keyframes, rate, earlier) }
+  keyframes.last() is some(keyframe)
+    and is_on_line(keyframe, rate, texts.size, text)
+    and come_from(keyframes[..keyframes.size - 1], rate, earlier)
+}
+
+spec fn is_on_line(keyframe: Keyframe, rate: Rate, line: Int, text: [u8]) -> Bool {
+  keyframe.line == line
+    and keyframe.label.rate == rate
+    and keyframe.label.bytes()[..] == text.trim()
+}
+
 // Returns none for a blank line.
-pub fn parse_line(rate: Rate, line: Int, text: [u8]) -> Keyframe? {
+fn parse_line(rate: Rate, line: Int, text: [u8]) -> Keyframe? {
   claim succeeds == is_good_line(rate, text)
   claim if fails BadLine(bad) { bad.line == line }
 
   // Only a blank line is passed over, and a keyframe is all that its line says.
   claim if succeeds { (result is none) == text.trim().is_empty() }
-  claim if succeeds and result is some(keyframe) {
-    keyframe.line == line
-      and keyframe.label.rate == rate
-      and keyframe.label.bytes()[..] == text.trim()
-  }
+  claim if succeeds and result is some(keyframe) { is_on_line(keyframe, rate, line, text) }
 
   trimmed = text.trim()
   if trimmed.is_empty() { return none }
   label = Label.parse(rate, trimmed) catch problem { fail BadLine { line, problem } }
   Keyframe { line, label }
+}
+
+pub fn read_file(path: Path, rate: Rate) -> List<Keyframe> {
+  claim never uses files except [files.read]
+
+  // A read that fails is never taken for the end of the file.
+  claim if succeeds { io.Reader.fill never failed }
+
+  // A file is accepted only if every line is good, and then no keyframe is lost, added or changed.
+  claim every contents: List<u8> {
+    if succeeds and io.holds(path.display(), contents) {
+      come_from(result, rate, lines_in(contents))
+        and every text in lines_in(contents) { is_good_line(rate, text) }
+    }
+  }
+
+  // Unless it can't be read, a file is refused only at its first bad line.
+  claim every contents: List<u8> {
+    if fails BadLine(bad) and io.holds(path.display(), contents) {
+      lines_in(contents).find_where(text => not is_good_line(rate, text)) == bad.line - 1
+    }
+  }
+
+  var input = lines.open(path), found = List<Keyframe>(), line = 0
+  loop {
+    invariant input.name == path.display() and input.end == system.no_limit
+    invariant io.Reader.fill never failed
+    invariant every contents: List<u8> {
+      if io.holds(path.display(), contents) {
+        lines.is_after(input, line, contents)
+          and come_from(found, rate, lines_in(contents)[..line])
+          and every i in 0..line { is_good_line(rate, lines_in(contents)[i]) }
+      }
+    }
+
+    size = lines.buffer_line(edit input)
+    line += 1
+    if parse_line(rate, line, input.buffered()[..size]) is some(keyframe) { found.push(keyframe) }
+    if size == input.buffered().size { return found }
+    input.skip(size + 1)
+  }
 }
 
 pub fn to_track(rate: Rate, keyframes: [Keyframe]) -> Track {

@@ -33,15 +33,9 @@ PackOptions is cli.Cli { out as "-o --out PACKED", rate as "--rate FPS" }
 type Refused { message: Text }
 
 fn read_keyframes(path: Path, rate: Rate) -> List<Keyframe> {
-  var found = List<Keyframe>(), line = 0
-  io.reader(path).each_line(text => {
-    line += 1
-    if keyframes.parse_line(rate, line, text) is some(keyframe) { found.push(keyframe) }
-  }) catch BadLine(bad) {
+  keyframes.read_file(path, rate) catch BadLine(bad) {
     fail Refused { message: "{path}:{bad.line}: {bad.problem.message}" }
   }
-
-  found
 }
 
 fn pack(labels: Path, out: Path, rate: Rate) -> u8 {

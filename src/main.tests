@@ -33,6 +33,27 @@ test "blank lines, spaces, CR LF and a byte-order mark are ignored" with scenari
   })
 }
 
+// The first read takes 4,096 bytes, so it ends before, inside or after the first label or its CR
+// LF.
+test "a line is read whole, wherever a read ends" with scenarios {
+  padding = each(4082, 4083, 4084, 4085, 4086, 4090, 4095, 4096, 200_000)
+  with_tool(() => {
+    expect pack_and_audit("{" ".repeat(padding)}00:10:00;05\r\n00:10:00;01").stdout.lines() == [
+      "line 1: 00:10:00;05 -> 00:10:00;00 (-5 frames)",
+      "line 2: 00:10:00;01 -> 00:10:00;00 (-1 frame)",
+    ]
+  })
+}
+
+test "part of a byte-order mark is a bad line" with scenarios {
+  mark = "\u{feff}".bytes[..each(1, 2)]
+  with_tool(() => {
+    write_file("bad.txt", mark)
+    expect run_command("pack bad.txt -o bad.hfk")
+      == refusal("bad.txt:1: expected a label of the form HH:MM:SS;FF")
+  })
+}
+
 test "a skipped label is rejected by its line, and nothing is written" with scenarios {
   with_tool(() => {
     write_file("bad.txt", "00:10:00;00\n\n00:11:00;00\n")

@@ -22,6 +22,15 @@ printf '00:00:01;00\n00:10:00;05\n' > show.txt
 expect_exit 0 "$PROGRAM" pack show.txt -o show.hfk
 test "$(wc -c < show.hfk)" -eq 22
 
+# A pipe may pause inside a byte-order mark or a label.
+{ printf '\357'; sleep 0.1; printf '\273\27700:00:01;00\n00:1'; sleep 0.1; printf '0:00;05'; } |
+  expect_exit 1 "$PROGRAM" audit show.hfk /dev/stdin
+test "$(cat out)" = 'line 2: 00:10:00;05 -> 00:10:00;00 (-5 frames)'
+
+# The first bad line ends the reading, even if the input never ends.
+yes | expect_exit 2 "$PROGRAM" audit show.hfk /dev/stdin
+expect_text err '/dev/stdin:1: expected a label'
+
 # A link is another name for the labels, so it can't be the output.
 ln -s show.txt link
 expect_exit 2 "$PROGRAM" pack show.txt -o link
