@@ -50,9 +50,38 @@ fn pack(labels: Path, out: Path, rate: Rate) -> u8 {
   0
 }
 
+// Whether the whole of the file was read, and holds this track.
+spec fn was_read_from(path: Path, track: packed.Track) -> Bool {
+  any io.Reader.read_all(input, _) returned file {
+    input.name == path.display() and input.position() == 0 and packed.holds(file, track)
+  }
+}
+
 fn print_moves(packed_file: Path, labels: Path) -> u8 {
   // Nothing is listed until both files have been accepted whole.
   claim before io.with_stdout(_) { packed.decode returned _ and read_keyframes returned _ }
+
+  // An audit changes no file.
+  claim never uses files except [files.read]
+
+  // What's printed, and the exit code, are the audit of the times and labels in these two files.
+  claim if succeeds {
+    any audit.find_moves(originals, track) returned moves {
+      was_read_from(packed_file, track)
+        and keyframes.read_file(labels, track.rate) returned originals
+        and io.printed() == report.listing(originals, moves)
+        and result == if moves.is_empty() { 0 } else { 1 }
+    }
+  }
+
+  // Files that can be read are refused only for damage, a bad line or counts that differ.
+  claim if fails Refused(_) {
+    packed.decode failed _
+      or keyframes.read_file failed BadLine(_)
+      or any keyframes.read_file returned originals {
+        any packed.decode returned track { originals.size != track.times.size }
+      }
+  }
 
   track = packed.decode(io.reader(packed_file).read_all()) catch packed.Damage(damage) {
     fail Refused { message: "{packed_file}: {damage.message}" }
@@ -66,15 +95,7 @@ fn print_moves(packed_file: Path, labels: Path) -> u8 {
   }
 
   moves = audit.find_moves(originals, track)
-  io.with_stdout(add => {
-    var line = List<u8>()
-    for move in moves {
-      line.clear()
-      report.add_move(edit line, originals[move.position], move.new_label)
-      add(line)
-    }
-  })
-
+  report.print_listing(originals, moves)
   io.print_error(report.summary(moves.size, originals.size))
   if moves.is_empty() { 0 } else { exit_moved }
 }

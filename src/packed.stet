@@ -33,7 +33,7 @@ pub table Damage  | message: Str {
 }
 
 // Whether the file is this track in the layout above.
-spec fn holds(file: [u8], track: Track) -> Bool {
+pub spec fn holds(file: [u8], track: Track) -> Bool {
   file.size == 18 + 2 * track.times.size
     and has_header(file, track)
     and (every i, time in track.times { file.load_le16(14 + 2 * i) == time.bits })

@@ -1,12 +1,48 @@
-// The wording of an audit's results.
+// Words and prints an audit's results.
 
 must only panic explicitly
 
+import io
+import ./audit { Move }
 import ./keyframes { Keyframe }
 import ./timecode { Label }
 
-// Appends a line such as "line 3: 01:00:01;01 -> 01:00:02;00 (+29 frames)".
-pub fn add_move(edit out: List<u8>, original: Keyframe, new_label: Label?) {
+// A line such as "line 3: 01:00:01;01 -> 01:00:02;00 (+29 frames)".
+pub spec fn line_for(original: Keyframe, new_label: Label?) -> [u8] {
+  start = "line ".bytes + signed_decimal(original.line) + ": " + original.label.bytes()[..] + " -> "
+  label = new_label else return start + "infinity (too late for a 16-bit float)\n"
+  shift = label.frame() - original.label.frame()
+  sign = if shift < 0 { " (-".bytes } else { " (+".bytes }
+  unit = if shift == 1 or shift == -1 { " frame)\n".bytes } else { " frames)\n".bytes }
+  start + label.bytes()[..] + sign + signed_decimal(shift.abs()) + unit
+}
+
+// A line for each move, in order.
+pub spec fn listing(originals: [Keyframe], moves: [Move]) -> [u8] {
+  moves.flat_map(move => if originals.get(move.position) is some(original) {
+    line_for(original, move.new_label)
+  } else {
+    []
+  })
+}
+
+pub fn print_listing(originals: [Keyframe], moves: [Move]) {
+  proved require every move in moves { move.position < originals.size }
+  claim if succeeds { io.printed() == listing(originals, moves) }
+
+  io.with_stdout(add => {
+    var line = List<u8>()
+    for move in moves {
+      line.clear()
+      add_move(edit line, originals[move.position], move.new_label)
+      add(line)
+    }
+  })
+}
+
+fn add_move(edit out: List<u8>, original: Keyframe, new_label: Label?) {
+  claim out == old out + line_for(original, new_label)
+
   out.extend("line ")
   out.extend_number(original.line, 10)
   out.extend(": ")
