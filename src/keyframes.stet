@@ -91,7 +91,16 @@ pub fn read_file(path: Path, rate: Rate) -> List<Keyframe> {
   }
 }
 
+// Whether the track has each keyframe's time, in order, and no other.
+pub spec fn are_stored_in(keyframes: [Keyframe], track: Track) -> Bool {
+  track.times.size == keyframes.size and every i, keyframe in keyframes {
+    track.times[i] == StoredTime.of_frame(track.rate, keyframe.label.frame())
+  }
+}
+
 pub fn to_track(rate: Rate, keyframes: [Keyframe]) -> Track {
+  claim result.rate == rate and are_stored_in(keyframes, result)
+
   Track {
     rate,
     times: keyframes.map(keyframe => StoredTime.of_frame(rate, keyframe.label.frame())),

@@ -11,6 +11,11 @@ import ./packed
 import ./report
 import ./timecode { Rate }
 
+// `pack` is the only way to change a file, and it only saves one whole.
+claim never uses files except [files.read, io.save_or_print]
+claim never uses io.save_or_print except [save]
+claim never uses save except [pack]
+
 // These follow diff.
 const exit_moved: u8 = 1
 const exit_trouble: u8 = 2
@@ -40,15 +45,32 @@ fn read_keyframes(path: Path, rate: Rate) -> List<Keyframe> {
 
 fn pack(labels: Path, out: Path, rate: Rate) -> u8 {
   // Nothing is written over the labels, or until all of them have been accepted.
-  claim before io.save_or_print(_, _) {
-    io.is_same_file(labels, out) returned false and read_keyframes(labels, rate) returned _
+  claim before io.save_or_print(to, _) {
+    to == some(out)
+      and io.is_same_file(labels, out) returned false
+      and read_keyframes(labels, rate) returned _
   }
 
+  // What's saved is a packed file of these labels' times, at this rate.
+  claim before save(_, file) {
+    any packed.encode(track) returned _ {
+      packed.holds(file, track)
+        and track.rate == rate
+        and any keyframes.read_file(from, at_rate) returned originals {
+          from == labels and at_rate == rate and keyframes.are_stored_in(originals, track)
+        }
+    }
+  }
+
+  claim if succeeds { result == 0 and io.save_or_print returned _ }
+
   if io.is_same_file(labels, out) { fail Refused { message: "--out would overwrite the labels" } }
-  file = packed.encode(keyframes.to_track(rate, read_keyframes(labels, rate)))
-  io.save_or_print(out, add => add(file))
+  save(out, packed.encode(keyframes.to_track(rate, read_keyframes(labels, rate))))
   0
 }
+
+// This is a function so that a claim can name the bytes, which it can't do inside a closure.
+fn save(out: Path, file: [u8]) { io.save_or_print(out, add => add(file)) }
 
 // Whether the whole of the file was read, and holds this track.
 spec fn was_read_from(path: Path, track: packed.Track) -> Bool {

@@ -35,6 +35,9 @@ expect_text err '/dev/stdin:1: expected a label'
 ln -s show.txt link
 expect_exit 2 "$PROGRAM" pack show.txt -o link
 expect_text err 'would overwrite the labels'
+ln show.txt hard_link
+expect_exit 2 "$PROGRAM" pack show.txt -o hard_link
+expect_text err 'would overwrite the labels'
 
 expect_exit 2 "$PROGRAM" pack missing -o show.hfk
 expect_text err 'no such file or folder'
