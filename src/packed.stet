@@ -93,3 +93,26 @@ pub fn decode(file: [u8]) -> Track fails Damage {
 }
 
 pub proof fn track_survives_round_trip(track: Track) { claim decode(encode(track)) == track }
+
+// A good file is refused once any one of its bytes is changed, even one in the checksum.
+pub proof fn changed_byte_is_refused(file: [u8], damaged: [u8], at: Size, byte: u8) {
+  require decode(file) succeeds
+  require at < file.size, byte != file[at], damaged == file.with_item_at(at, byte)
+
+  claim decode(damaged) fails
+
+  end = file.size - 4
+  if at < end {
+    crc.crc32_shows_change(0, file[..end], at, byte)
+    prove damaged[..end] == file[..end].with_item_at(at, byte)
+  } else {
+    prove damaged[..end] == file[..end]
+  }
+}
+
+// A good file is refused once it's cut short anywhere, or has anything added to its end.
+pub proof fn no_file_starts_another(short: [u8], long: [u8]) {
+  require short.is_prefix_of(long), short.size < long.size
+
+  claim decode(short) fails or decode(long) fails
+}
