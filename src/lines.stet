@@ -58,9 +58,6 @@ pub fn buffer_line(edit input: io.Reader) -> Size {
 
   var size: Size = 0
   while input.fill(size + 1) > size {
-    invariant input.name == old input.name and input.end == old input.end
-    invariant input.position() == (old input).position()
-    invariant io.Reader.fill never failed
     invariant size <= input.buffered().size
     invariant every i in 0..size { input.buffered()[i] != '\n' }
 

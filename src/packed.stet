@@ -102,12 +102,7 @@ pub proof fn changed_byte_is_refused(file: [u8], damaged: [u8], at: Size, byte: 
   claim decode(damaged) fails
 
   end = file.size - 4
-  if at < end {
-    crc.crc32_shows_change(0, file[..end], at, byte)
-    prove damaged[..end] == file[..end].with_item_at(at, byte)
-  } else {
-    prove damaged[..end] == file[..end]
-  }
+  if at < end { crc.crc32_shows_change(0, file[..end], at, byte) }
 }
 
 // A good file is refused once it's cut short anywhere, or has anything added to its end.
