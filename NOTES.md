@@ -13,10 +13,11 @@
 5. A time is stored as the nearest 16-bit float, and the packed file gives back just what was stored.
 6. A damaged packed file is refused, and never audited as if it were whole.
 7. Packing never overwrites the labels that it reads, and never leaves half a file.
+8. Every line that isn't blank becomes exactly one keyframe, or stops the command.
 
 ## Other rules
 - A label is exactly `HH:MM:SS;FF`, with hours up to 23. One with a colon before its frames is non-drop timecode, and is rejected.
-- Blank lines, spaces around a label, CR LF and a byte-order mark are ignored. Blank lines still count in line numbers.
+- Blank lines, ASCII white space around a label, CR LF and a byte-order mark at the start of the file are ignored. Anything else on a line is rejected, even a second label or a comment. Blank lines still count in line numbers.
 - Labels may repeat and come in any order, and a file may have none.
 - The first bad label stops a command, which then writes and lists nothing.
 - `pack` replaces an existing output, unless that's the file of labels.

@@ -23,17 +23,31 @@ The packed format is described at the top of src/packed.stet. Every label of a d
 
 ## What's proved
 
-- The audit finds a keyframe if and only if its stored time is on a different frame from its original label. It finds each one once, in order, with the label of the frame that it's now on. Turning a 16-bit float's bits into seconds, reading the file of labels by lines and printing the list are only tested.
-- A time in seconds is given the nearest frame, or the later one in a tie.
-- Exactly the labels that drop-frame counting reaches are accepted.
+Labels:
+- Text is accepted as a label if and only if it's `HH:MM:SS;FF` and drop-frame counting reaches it.
 - Converting a label to a frame number and back gives the same label, and so does writing it as text and reading that.
 - A later label is a later frame, and no label is as much as 0.2 s from the clock.
-- Decoding a packed file gives back just the rate and times that were encoded. The decoder accepts only a file with the right header, size and checksum, and no file can crash it.
-- `pack` saves only after it has read the labels without error, and checked that the output is a different file. `audit` prints its list only after it has read both files without error.
+- A file of labels is accepted only if every line is blank or is one label. It then gives one keyframe for each label, in order and with its line number, even if labels repeat. Unless it can't be read, it's refused only at its first bad line. This supposes that the file doesn't change while it's read.
+
+The packed file:
+- Decoding gives back just the rate and times that were encoded. The decoder accepts only a file with the right header, size and checksum, and no file can crash it.
+- A good file is refused once any one byte is changed, or it's cut short or added to. Wider damage could happen to keep the same CRC-32.
+
+`audit`:
+- When it succeeds, its output is one line for each keyframe whose time in the packed file is on a different frame from its label in the file of labels, in order, and nothing else. Each has the line number, the label as it was written, the label of the frame that it's now on, and the shift. Its result is 0 if there are none, and otherwise 1.
+- A time in seconds is given the nearest frame, or the later one in a tie. Turning a 16-bit float's bits into seconds is only tested.
+- It prints nothing until it has accepted both files, and it changes no file. It refuses files that it can read only for damage, a bad line or counts that differ.
+
+`pack`:
+- The bytes that it hands over to be saved are a packed file with the chosen rate and each label's time, in order. Rounding a time to a 16-bit float, and writing those bytes out, are only tested.
+- It saves only to its output, and only after it has read the labels without error and checked that the output is a different file. It succeeds only if that save did. Nothing else in the program can change a file.
 
 ## What's only tested
 
 - Each frame's time is stored as the nearest 16-bit float, and each bit pattern is read as IEEE 754 says. The tests try every frame of a day at both rates, and all 65,536 patterns. That a time never rounds to a NaN or a negative number is also checked at run time.
+- The command line's files and rate reach the right command, and its result or failure becomes the exit code. `pack` accepts a good file of labels.
+- The messages on standard error are right, including the closing count.
+- Both commands agree with a plain model on generated files, including labels that were edited after packing.
 - The built program's packed file and report match a plain Python version's byte for byte, on every label of a day at both rates (test/whole_day.py).
-- A sample packed file is refused if any one byte is changed, or if it's cut short anywhere.
+- A link to the labels counts as the same file, and labels may come from a pipe (test/run.sh).
 - A kill, a power loss or a failing disk during `pack` leaves the old packed file or the new one.
