@@ -18,6 +18,14 @@ expect_text() {
   grep -qF -- "$2" "$1" || { echo "expected '$2' in $1, but got: $(cat "$1")"; exit 1; }
 }
 
+# Pipes the file $1 and then 100 MB of zeros into a command, which has to refuse them early on.
+expect_early_refusal() {
+  start=$1
+  shift
+  { cat "$start" && head -c 100000000 /dev/zero && touch all_read; } | expect_exit 2 "$@"
+  test ! -e all_read || { echo "$*: read all of $start and 100 MB more"; exit 1; }
+}
+
 printf '00:00:01;00\n00:10:00;05\n' > show.txt
 expect_exit 0 "$PROGRAM" pack show.txt -o show.hfk
 test "$(wc -c < show.hfk)" -eq 22
@@ -30,6 +38,12 @@ test "$(cat out)" = 'line 2: 00:10:00;05 -> 00:10:00;00 (-5 frames)'
 # The first bad line ends the reading, even if the input never ends.
 yes | expect_exit 2 "$PROGRAM" audit show.hfk /dev/stdin
 expect_text err '/dev/stdin:1: expected a label'
+
+# A movie that's given by mistake is refused without being read into memory.
+expect_early_refusal /dev/null "$PROGRAM" audit /dev/stdin show.txt
+expect_text err "isn't a packed keyframe file"
+expect_early_refusal show.hfk "$PROGRAM" audit /dev/stdin show.txt
+expect_text err "its size doesn't match"
 
 # A link is another name for the labels, so it can't be the output.
 ln -s show.txt link
