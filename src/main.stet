@@ -11,8 +11,15 @@ import ./packed
 import ./report
 import ./timecode { Rate }
 
+// Files are only read by the two `read_file`s, so their claims cover every input.
+claim never uses files except [
+  packed.read_file,
+  keyframes.read_file,
+  io.is_same_file,
+  io.save_or_print,
+]
+
 // `pack` is the only way to change a file, and it only saves one whole.
-claim never uses files except [files.read, io.save_or_print]
 claim never uses io.save_or_print except [save]
 claim never uses save except [pack]
 
@@ -72,16 +79,9 @@ fn pack(labels: Path, out: Path, rate: Rate) -> u8 {
 // This is a function so that a claim can name the bytes, which it can't do inside a closure.
 fn save(out: Path, file: [u8]) { io.save_or_print(out, add => add(file)) }
 
-// Whether the whole of the file was read, and holds this track.
-spec fn was_read_from(path: Path, track: packed.Track) -> Bool {
-  any io.Reader.read_all(input, _) returned file {
-    input.name == path.display() and input.position() == 0 and packed.holds(file, track)
-  }
-}
-
 fn print_moves(packed_file: Path, labels: Path) -> u8 {
   // Nothing is listed until both files have been accepted whole.
-  claim before io.with_stdout(_) { packed.decode returned _ and read_keyframes returned _ }
+  claim before io.with_stdout(_) { packed.read_file returned _ and read_keyframes returned _ }
 
   // An audit changes no file.
   claim never uses files except [files.read]
@@ -89,7 +89,7 @@ fn print_moves(packed_file: Path, labels: Path) -> u8 {
   // What's printed, and the exit code, are the audit of the times and labels in these two files.
   claim if succeeds {
     any audit.find_moves(originals, track) returned moves {
-      was_read_from(packed_file, track)
+      packed.read_file(packed_file) returned track
         and keyframes.read_file(labels, track.rate) returned originals
         and io.printed() == report.listing(originals, moves)
         and result == if moves.is_empty() { 0 } else { 1 }
@@ -98,14 +98,14 @@ fn print_moves(packed_file: Path, labels: Path) -> u8 {
 
   // Files that can be read are refused only for damage, a bad line or counts that differ.
   claim if fails Refused(_) {
-    packed.decode failed _
+    packed.read_file failed packed.Damage(_)
       or keyframes.read_file failed BadLine(_)
       or any keyframes.read_file returned originals {
-        any packed.decode returned track { originals.size != track.times.size }
+        any packed.read_file returned track { originals.size != track.times.size }
       }
   }
 
-  track = packed.decode(io.reader(packed_file).read_all()) catch packed.Damage(damage) {
+  track = packed.read_file(packed_file) catch packed.Damage(damage) {
     fail Refused { message: "{packed_file}: {damage.message}" }
   }
 

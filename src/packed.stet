@@ -10,6 +10,7 @@
 must only panic explicitly
 
 import crc
+import io
 import ./stored_time { StoredTime }
 import ./timecode { Rate }
 
@@ -90,6 +91,33 @@ pub fn decode(file: [u8]) -> Track fails Damage {
   }
 
   Track { rate, times }
+}
+
+pub fn read_file(path: Path) -> Track {
+  claim never uses files except [io.reader, io.Reader.fill]
+
+  // Past the smallest packed file, it only reads on while it's inside the size that a header gives.
+  claim before io.Reader.fill(input, wanted) {
+    wanted <= 18 or (size_in_header(input.buffered()) is some(size) and wanted <= size + 1)
+  }
+
+  // A track is only returned if it's all that the file holds, and a good file is never refused.
+  claim if succeeds { decode returned result }
+  claim every contents: List<u8> {
+    if succeeds and io.holds(path.display(), contents) { holds(contents, result) }
+  }
+
+  claim every contents: List<u8>, track: Track {
+    if fails Damage(_) and io.holds(path.display(), contents) { not holds(contents, track) }
+  }
+
+  decode(io.reader(path).read_all())
+}
+
+// The size of a packed file that starts with these bytes, if they have its header.
+spec fn size_in_header(start: [u8]) -> Int? {
+  if start.size < 14 or start[..4] != "HFKF".bytes or start[4] != 1 { return none }
+  18 + 2 * start.load_le64(6)
 }
 
 pub proof fn track_survives_round_trip(track: Track) { claim decode(encode(track)) == track }
