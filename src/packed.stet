@@ -111,7 +111,21 @@ pub fn read_file(path: Path) -> Track {
     if fails Damage(_) and io.holds(path.display(), contents) { not holds(contents, track) }
   }
 
-  decode(io.reader(path).read_all())
+  var input = io.reader(path), size = 0
+  while could_start_file(input.buffered()) and input.fill(size + 1) > size {
+    size = input.buffered().size
+  }
+
+  decode(input.buffered())
+}
+
+// If this is false, `decode` refuses these bytes just as it would with any more after them.
+fn could_start_file(start: [u8]) -> Bool {
+  if start.size < header_size + checksum_size { return true }
+  body_size = start.size - header_size - checksum_size
+  start.starts_with(magic)
+    and start[version_at] == version
+    and u64(body_size.ceil_div(2)) <= start.load_le64(count_at)
 }
 
 // The size of a packed file that starts with these bytes, if they have its header.
