@@ -44,6 +44,10 @@ expect_early_refusal /dev/null "$PROGRAM" audit /dev/stdin show.txt
 expect_text err "isn't a packed keyframe file"
 expect_early_refusal show.hfk "$PROGRAM" audit /dev/stdin show.txt
 expect_text err "its size doesn't match"
+expect_early_refusal /dev/null "$PROGRAM" pack /dev/stdin -o movie.hfk
+expect_text err '/dev/stdin:1: expected a label'
+expect_early_refusal show.txt "$PROGRAM" audit show.hfk /dev/stdin
+expect_text err '/dev/stdin:3: expected a label'
 
 # A link is another name for the labels, so it can't be the output.
 ln -s show.txt link
