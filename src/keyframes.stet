@@ -74,7 +74,7 @@ pub fn read_file(path: Path, rate: Rate) -> List<Keyframe> {
     }
   }
 
-  var input = lines.open(path), found = List<Keyframe>(), line = 0
+  var input = lines.open(path), found = List<Keyframe>(), line = 0, text = List<u8>()
   loop {
     invariant input.name == path.display() and input.end == system.no_limit
     invariant io.Reader.fill never failed
@@ -86,11 +86,14 @@ pub fn read_file(path: Path, rate: Rate) -> List<Keyframe> {
       }
     }
 
-    size = lines.buffer_line(edit input)
     line += 1
-    if parse_line(rate, line, input.buffered()[..size]) is some(keyframe) { found.push(keyframe) }
-    if size == input.buffered().size { return found }
-    input.skip(size + 1)
+    if not lines.read_short_line(edit input, edit text, timecode.label_size) {
+      fail BadLine { line, problem: :malformed }
+    }
+
+    if parse_line(rate, line, text) is some(keyframe) { found.push(keyframe) }
+    if input.buffered().is_empty() { return found }
+    input.skip(1)
   }
 }
 

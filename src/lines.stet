@@ -1,5 +1,4 @@
-// Reads a file a line at a time, as `io.Reader.each_line` does, but in a way that proofs can
-// follow.
+// Reads a file of short lines, any of which may have any amount of white space around it.
 
 must only panic explicitly
 
@@ -36,34 +35,66 @@ pub fn open(path: Path) -> io.Reader {
   input
 }
 
-// Buffers the next line with its LF, if it has one, and returns its size without that.
-pub fn buffer_line(edit input: io.Reader) -> Size {
+// Reads a line into `text`, and stops before its LF. White space around the line is dropped as
+// needed to keep it to `max_size` bytes. Returns false as soon as that can't be done.
+pub fn read_short_line(edit input: io.Reader, edit text: List<u8>, max_size: Size) -> Bool {
   claim input.name == old input.name and input.end == old input.end
-  claim input.position() == (old input).position()
-  claim if succeeds {
-    result <= input.buffered().size and io.Reader.fill never failed
-  }
-
+  claim text.size <= max_size
+  claim if succeeds { io.Reader.fill never failed }
   claim every contents: List<u8> {
-    if succeeds
-        and input.end == system.no_limit
-        and io.holds(input.name, contents)
-        and input.position() <= contents.size {
-      rest = contents[input.position()..]
-      result == rest.find_or_end('\n')
-        and input.buffered()[..result] == rest[..result]
-        and (result == input.buffered().size) == (result == rest.size)
+    if succeeds and is_reading(old input, contents) {
+      rest = contents[(old input).position()..]
+      line = rest[..rest.find_or_end('\n')]
+      result == (line.trim().size <= max_size)
+        and if result {
+          text.trim() == line.trim()
+            and input.position() == (old input).position() + line.size
+            and input.buffered().is_empty() == (line.size == rest.size)
+        }
     }
   }
 
-  var size: Size = 0
-  while input.fill(size + 1) > size {
-    invariant size <= input.buffered().size
-    invariant every i in 0..size { input.buffered()[i] != '\n' }
+  text.clear()
+  spec start = input.position()
+  while input.fill(1) > 0 {
+    invariant input.name == old input.name and input.end == old input.end
+    invariant io.Reader.fill never failed
+    invariant text.size <= max_size and start <= input.position()
+    invariant every contents: List<u8> {
+      if is_reading(old input, contents) {
+        input.position() <= contents.size
+          and (every i in start..input.position() { contents[i] != '\n' })
+          and is_kept(text, contents[start..input.position()], max_size)
+      }
+    }
 
-    size += input.buffered()[size..].find_or_end('\n')
-    if size < input.buffered().size { break }
+    byte = input.buffered()[0]
+    if byte == '\n' { break }
+    if text.size == max_size {
+      if not byte.is_space() { return false }
+    } else if not (text.is_empty() and byte.is_space()) {
+      text.push(byte)
+    }
+
+    input.skip(1)
   }
 
-  size
+  true
+}
+
+// Whether `text` is the first `max_size` bytes after the line's indent, and the rest is white
+// space.
+spec fn is_kept(text: [u8], line: [u8], max_size: Int) -> Bool {
+  indent = indent_of(line)
+  text.size == min(max_size, line.size - indent)
+    and text == line[indent..indent + text.size]
+    and every i in indent + text.size..line.size { line[i].is_space() }
+}
+
+spec fn indent_of(line: [u8]) -> Int { line.find_where(byte => not byte.is_space()) else line.size }
+
+spec fn is_reading(input: io.Reader, contents: [u8]) -> Bool {
+  input.end == system.no_limit
+    and io.holds(input.name, contents)
+    and input.position() <= contents.size
 }

@@ -45,6 +45,18 @@ test "a line is read whole, wherever a read ends" with scenarios {
   })
 }
 
+test "any amount of white space may follow a label, but nothing else" with scenarios {
+  padding = " \t".repeat(each(0, 1, 100_000))
+  with_tool(() => {
+    expect pack_and_audit("00:00:01;00{padding}\n{padding}").exit_code == 0
+    expect packed_bits("labels.hfk") == [0x3C01]
+
+    write_file("bad.txt", "00:00:01;00{padding}x")
+    expect run_command("pack bad.txt -o bad.hfk")
+      == refusal("bad.txt:1: expected a label of the form HH:MM:SS;FF")
+  })
+}
+
 test "part of a byte-order mark is a bad line" with scenarios {
   mark = "\u{feff}".bytes[..each(1, 2)]
   with_tool(() => {
@@ -67,6 +79,7 @@ table BadText | text: Str                  | problem: timecode.Problem {
   non_drop    | "01:00:00:00"              | :non_drop
   cut_short   | "00:00:01;0"               | :malformed
   extra_digit | "00:00:01;000"             | :malformed
+  split       | "00:00:01; 00"             | :malformed
   two_labels  | "00:00:01;00 00:01:00;00"  | :malformed
   lone_cr     | "00:00:01;00\r00:00:02;00" | :malformed
   late_mark   | "\u{feff}00:00:01;00"      | :malformed

@@ -106,6 +106,8 @@ spec fn field(text: [u8], at: Int) -> Int {
   10 * (Int(text[at]) - '0') + (Int(text[at + 1]) - '0')
 }
 
+pub const label_size = 11
+
 // Reads a label in the form HH:MM:SS;FF.
 pub fn Label.parse(rate: Rate, text: [u8]) -> Label {
   claim succeeds == is_label(rate, text)
@@ -114,7 +116,7 @@ pub fn Label.parse(rate: Rate, text: [u8]) -> Label {
   // It accepts only what `bytes` writes. `text_is_read_back` says that it accepts all of that.
   claim if succeeds { result.rate == rate and result.bytes()[..] == text }
 
-  if text.size != 11 or text[2] != ':' or text[5] != ':' { fail Problem.malformed }
+  if text.size != label_size or text[2] != ':' or text[5] != ':' { fail Problem.malformed }
   hours = read_two_digits(text[0], text[1])
   minutes = read_two_digits(text[3], text[4])
   seconds = read_two_digits(text[6], text[7])
@@ -130,7 +132,7 @@ inline fn read_two_digits(tens: u8, ones: u8) -> u8 {
 }
 
 // Returns the label as HH:MM:SS;FF.
-pub fn Label.bytes(self) -> [u8; 11] {
+pub fn Label.bytes(self) -> [u8; label_size] {
   claim spells(result, self)
 
   (h, m) = (two_digits(@hours), two_digits(@minutes))
