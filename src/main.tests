@@ -1,4 +1,6 @@
 // These tests run the real main on a simulated machine.
+import sim
+import tasks
 import server/scenarios {
   CommandResult, check_all_or_nothing, check_concurrent, read_file, read_file_bytes, run_command,
   start_command, write_file,
@@ -291,4 +293,29 @@ test "two commands at once act as if one ran after the other" (
   second: Concurrent,
 ) with scenarios {
   with_tool(() => check_concurrent(first.arguments, second.arguments))
+}
+
+// Runs the command, and writes over labels.txt just before its nth file operation, if it has one.
+fn run_during_rewrite(arguments: Str, operation: Int, labels: Str) -> (CommandResult, Bool) {
+  (outcome, rewrite) = sim.pause_at_file_operation(
+    operation,
+    1m,
+    () => run_command(arguments),
+    _ => {
+      _ = tasks.sleep(1s)  // A file's time shows a change only once the clock has moved on.
+      write_file("labels.txt", labels)
+    },
+  )
+
+  (outcome, rewrite is not none)
+}
+
+test "labels that are rewritten during a pack aren't mixed with the old ones" with scenarios {
+  operation = each(1..=30)
+  with_tool(() => {
+    write_file("labels.txt", "00:00:01;00\n".repeat(1000))
+    (outcome, _) =
+      run_during_rewrite("pack labels.txt -o labels.hfk", operation, "00:10:00;00\n".repeat(1000))
+    if outcome.exit_code == 0 { expect Set.of(packed_bits("labels.hfk")).size == 1 }
+  })
 }
