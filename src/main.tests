@@ -295,27 +295,52 @@ test "two commands at once act as if one ran after the other" (
   with_tool(() => check_concurrent(first.arguments, second.arguments))
 }
 
-// Runs the command, and writes over labels.txt just before its nth file operation, if it has one.
-fn run_during_rewrite(arguments: Str, operation: Int, labels: Str) -> (CommandResult, Bool) {
-  (outcome, rewrite) = sim.pause_at_file_operation(
-    operation,
-    1m,
-    () => run_command(arguments),
-    _ => {
-      _ = tasks.sleep(1s)  // A file's time shows a change only once the clock has moved on.
-      write_file("labels.txt", labels)
-    },
-  )
+// A command's result, and the packed file that it leaves.
+data Outcome { command: CommandResult, packed: List<u8>? }
 
-  (outcome, rewrite is not none)
+fn outcome_of(arguments: Str) -> Outcome {
+  Outcome { command: run_command(arguments), packed: read_file_bytes("labels.hfk") }
 }
 
-test "labels that are rewritten during a pack aren't mixed with the old ones" with scenarios {
-  operation = each(1..=30)
+// Writes labels.txt, and a packed file of 500 other keyframes.
+fn set_up(labels: Str) {
+  write_file("labels.txt", "00:00:02;00\n".repeat(500))
+  expect run_command("pack labels.txt -o labels.hfk") == CommandResult {}
+  write_file("labels.txt", labels)
+}
+
+// The labels take two reads, and the first ends inside a line.
+test "labels that are rewritten during a command are all old, all new or refused" with scenarios {
+  arguments = each("pack labels.txt -o labels.hfk", "audit labels.hfk labels.txt")
+  old_labels = "00:00:01;00\n".repeat(500)
+  new_labels = "00:10:00;00\n".repeat(each(0, 400, 500, 600))
+  operation = each(1..=25)
   with_tool(() => {
-    write_file("labels.txt", "00:00:01;00\n".repeat(1000))
-    (outcome, _) =
-      run_during_rewrite("pack labels.txt -o labels.hfk", operation, "00:10:00;00\n".repeat(1000))
-    if outcome.exit_code == 0 { expect Set.of(packed_bits("labels.hfk")).size == 1 }
+    set_up(old_labels)
+    with_old = outcome_of(arguments)
+    set_up(new_labels)
+    with_new = outcome_of(arguments)
+    set_up(old_labels)
+    untouched = read_file_bytes("labels.hfk")
+
+    (outcome, rewrite) = sim.pause_at_file_operation(
+      operation,
+      1m,
+      () => outcome_of(arguments),
+      _ => {
+        _ = tasks.sleep(1s)  // A file's time shows a change only once the clock has moved on.
+        write_file("labels.txt", new_labels)
+      },
+    )
+
+    if operation == 25 { expect rewrite is none }  // So no operation was left out.
+    if rewrite is none { expect outcome == with_old }
+    if outcome != with_old and outcome != with_new {
+      expect outcome.packed == untouched
+      expect [
+        refusal("labels.txt: it's busy"),
+        refusal("labels.txt: it has changed since it was read"),
+      ].has(outcome.command)
+    }
   })
 }
