@@ -51,7 +51,7 @@ fn parse_line(rate: Rate, line: Int, text: [u8]) -> Keyframe? {
 }
 
 pub fn read_file(path: Path, rate: Rate) -> List<Keyframe> {
-  claim never uses files except [io.reader, io.Reader.fill]
+  claim never uses files except [io.open, io.File.stat, io.File.reader, io.Reader.fill]
 
   // However long a line is, no more than a label and its LF has to be in the buffer.
   claim before io.Reader.fill(_, wanted) { wanted <= 12 }
@@ -74,7 +74,9 @@ pub fn read_file(path: Path, rate: Rate) -> List<Keyframe> {
     }
   }
 
-  var input = lines.open(path), found = List<Keyframe>(), line = 0, text = List<u8>()
+  file = io.open(path)
+  at_start = file.stat()
+  var input = lines.start(file), found = List<Keyframe>(), line = 0, text = List<u8>()
   loop {
     invariant input.name == path.display() and input.end == system.no_limit
     invariant io.Reader.fill never failed
@@ -92,9 +94,13 @@ pub fn read_file(path: Path, rate: Rate) -> List<Keyframe> {
     }
 
     if parse_line(rate, line, text) is some(keyframe) { found.push(keyframe) }
-    if input.buffered().is_empty() { return found }
+    if input.buffered().is_empty() { break }
     input.skip(1)
   }
+
+  // A file that's saved in place meanwhile may have been read as part old and part new.
+  if at_start.kind == :file and file.stat() != at_start { fail file.error(:changed) }
+  found
 }
 
 // Whether the track has each keyframe's time, in order, and no other.

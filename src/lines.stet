@@ -19,17 +19,17 @@ pub spec fn is_after(input: io.Reader, count: Int, contents: [u8]) -> Bool {
     and lines_in(contents)[count..] == contents[input.position()..].parts('\n')
 }
 
-// Opens the file at its first line.
-pub fn open(path: Path) -> io.Reader {
+// Returns a reader that's at the file's first line.
+pub fn start(file: io.File) -> io.Reader {
   claim if succeeds {
-    result.name == path.display() and result.end == system.no_limit and io.Reader.fill never failed
+    result.name == file.name and result.end == system.no_limit and io.Reader.fill never failed
   }
 
   claim every contents: List<u8> {
-    if succeeds and io.holds(path.display(), contents) { is_after(result, 0, contents) }
+    if succeeds and io.holds(file.name, contents) { is_after(result, 0, contents) }
   }
 
-  var input = io.reader(path)
+  var input = file.reader()
   _ = input.fill(byte_order_mark.size)
   if input.buffered().starts_with(byte_order_mark) { input.skip(byte_order_mark.size) }
   input
@@ -55,16 +55,16 @@ pub fn read_short_line(edit input: io.Reader, edit text: List<u8>, max_size: Siz
   }
 
   text.clear()
-  spec start = input.position()
+  spec first = input.position()
   while input.fill(1) > 0 {
     invariant input.name == old input.name and input.end == old input.end
     invariant io.Reader.fill never failed
-    invariant text.size <= max_size and start <= input.position()
+    invariant text.size <= max_size and first <= input.position()
     invariant every contents: List<u8> {
       if is_reading(old input, contents) {
         input.position() <= contents.size
-          and (every i in start..input.position() { contents[i] != '\n' })
-          and is_kept(text, contents[start..input.position()], max_size)
+          and (every i in first..input.position() { contents[i] != '\n' })
+          and is_kept(text, contents[first..input.position()], max_size)
       }
     }
 
