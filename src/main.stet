@@ -81,7 +81,14 @@ fn save(out: Path, file: [u8]) { io.save_or_print(out, add => add(file)) }
 
 fn print_moves(packed_file: Path, labels: Path) -> u8 {
   // Nothing is listed until both files have been accepted whole.
-  claim before io.with_stdout(_) { packed.read_file returned _ and read_keyframes returned _ }
+  claim never uses Stdout except [report.print_listing]
+  claim before report.print_listing(_, _) {
+    any packed.read_file returned track {
+      any keyframes.read_file returned originals { originals.size == track.times.size }
+    }
+  }
+
+  claim if fails Refused(_) { report.print_listing never called }
 
   // An audit changes no file.
   claim never uses files except [files.read]
