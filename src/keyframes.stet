@@ -74,6 +74,16 @@ pub fn read_file(path: Path, rate: Rate) -> List<Keyframe> {
     }
   }
 
+  // It's only said to be unreadable if the system says so, or it changed meanwhile.
+  claim if fails io.Error(_) {
+    io.open(path) failed _
+      or io.File.stat failed _
+      or io.Reader.fill failed _
+      or any io.File.stat returned first {
+        any io.File.stat returned second { first != second }
+      }
+  }
+
   file = io.open(path)
   at_start = file.stat()
   var input = lines.start(file), found = List<Keyframe>(), line = 0, text = List<u8>()

@@ -71,6 +71,14 @@ fn pack(labels: Path, out: Path, rate: Rate) -> u8 {
 
   claim if succeeds { result == 0 and io.save_or_print returned _ }
 
+  // It fails only to protect the labels, for a bad line, or if a file can't be read or written.
+  claim if fails {
+    io.is_same_file(labels, out) returned true
+      or io.is_same_file failed _
+      or keyframes.read_file(labels, rate) failed _
+      or io.save_or_print failed _
+  }
+
   if io.is_same_file(labels, out) { fail Refused { message: "--out would overwrite the labels" } }
   save(out, packed.encode(keyframes.to_track(rate, read_keyframes(labels, rate))))
   0
@@ -103,13 +111,22 @@ fn print_moves(packed_file: Path, labels: Path) -> u8 {
     }
   }
 
-  // Files that can be read are refused only for damage, a bad line or counts that differ.
+  // It's refused only for damage, a bad line or counts that differ, or if a read or a write fails.
   claim if fails Refused(_) {
-    packed.read_file failed packed.Damage(_)
-      or keyframes.read_file failed BadLine(_)
-      or any keyframes.read_file returned originals {
-        any packed.read_file returned track { originals.size != track.times.size }
+    packed.read_file(packed_file) failed packed.Damage(_)
+      or any packed.read_file(from) returned track {
+        from == packed_file
+          and (keyframes.read_file(labels, track.rate) failed BadLine(_)
+            or any keyframes.read_file(labels_from, _) returned originals {
+              labels_from == labels and originals.size != track.times.size
+            })
       }
+  }
+
+  claim if fails io.Error(_) {
+    packed.read_file(packed_file) failed io.Error(_)
+      or keyframes.read_file(labels) failed io.Error(_)
+      or io.with_stdout failed _
   }
 
   track = packed.read_file(packed_file) catch packed.Damage(damage) {

@@ -111,6 +111,8 @@ pub fn read_file(path: Path) -> Track {
     if fails Damage(_) and io.holds(path.display(), contents) { not holds(contents, track) }
   }
 
+  claim if fails io.Error(_) { io.reader(path) failed _ or io.Reader.fill failed _ }
+
   var input = io.reader(path), size = 0
   while could_start_file(input.buffered()) and input.fill(size + 1) > size {
     size = input.buffered().size
