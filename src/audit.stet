@@ -24,6 +24,11 @@ pub fn find_moves(originals: [Keyframe], track: Track) -> List<Move> {
 
   var moves = List<Move>()
   for position, original in originals {
+    invariant every move in moves { move.position < position }
+    invariant every i in 0..position {
+      (any move in moves { move.position == i }) == has_moved(originals, track, i)
+    }
+
     landed = track.times[position].frame(track.rate)
     if landed != original.label.frame() {
       moves.push(Move { position, new_label: landed.map(frame => track.rate.label(frame)) })

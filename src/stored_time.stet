@@ -29,13 +29,14 @@ pub fn StoredTime.of_frame(rate: Rate, frame: Frame) -> StoredTime {
 
 // Returns none for infinity.
 fn StoredTime.ticks(self) -> Int? {
+  if @bits == infinity_bits { return none }
   seconds = F64(F16.from_bits(@bits).to_f32())
-  (seconds * F64(ticks_per_second)).to_int(0, max_ticks)
+  (seconds * F64(ticks_per_second)).to_int(0, max_ticks) else panic("a finite time is out of range")
 }
 
 // Returns the frame whose start is nearest, or the later one in a tie. Infinity is on no frame.
 pub fn StoredTime.frame(self, rate: Rate) -> Frame? {
-  claim (result is none) == (@ticks() is none)
+  claim (result is none) == (@bits == 0x7C00)
   claim if result is some(frame) { frame < rate.frames_per_day() }
   claim every frame: Frame {
     (result == frame) == (@ticks() is some(ticks) and is_on_frame(ticks, rate, frame))
