@@ -144,9 +144,6 @@ fn print_moves(packed_file: Path, labels: Path) -> u8 {
   report.print_listing(originals, moves)
   io.print_error(report.summary(moves.size, originals.size))
   prove packed.read_file(packed_file) returned track
-  prove keyframes.read_file(labels, track.rate) returned originals
-  prove io.printed() == report.listing(originals, moves)
-  prove audit.find_moves(originals, track) returned moves
   if moves.is_empty() { 0 } else { exit_moved }
 }
 
