@@ -53,8 +53,9 @@ fn parse_line(rate: Rate, line: Int, text: [u8]) -> Keyframe? {
 pub fn read_file(path: Path, rate: Rate) -> List<Keyframe> {
   claim never uses files except [io.open, io.File.stat, io.File.reader, io.Reader.fill]
 
-  // However long a line is, no more than a label and its LF has to be in the buffer.
+  // However long a line is, no more than a label and its LF has to be in the buffer, or is kept.
   claim before io.Reader.fill(_, wanted) { wanted <= 12 }
+  claim before lines.read_short_line(_, _, max_size) { max_size <= 12 }
 
   // A read that fails is never taken for the end of the file.
   claim if succeeds { io.Reader.fill never failed }
