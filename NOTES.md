@@ -1,9 +1,10 @@
 # Notes
 
 ## Open questions
-- **Which frame does a time belong to?** SPEC.md doesn't say. A keyframe's time is the start of its frame, and a time that's read back belongs to the frame whose start is nearest, or the later one in a tie. A player that rounds down would see more keyframes move, even in the first second.
+- **Which frame does a time belong to?** SPEC.md doesn't say. A keyframe's time is the start of its frame, and a time that's read back belongs to the frame whose start is nearest, or the later one in a tie. A player that rounds down would see more keyframes move: 964 of the first 1,919 frames, starting with `00:00:00;01`, where this tool lists none.
 - **What about a time that a 16-bit float can't hold?** From 65,520 seconds (about 18 h 12 min) on, a time is stored as infinity. Such a keyframe is on no frame, so it's listed, with `infinity` for its new label. It isn't refused.
 - **Which frame rate?** SPEC.md names none. Both drop-frame rates work, 29.97 and 59.94, and 29.97 is the default.
+- **Should `pack` replace a file that isn't a packed one?** It replaces any output but the labels that it's reading. So `pack a.txt -o b.txt` loses another file of labels, and `cat a.txt | keyaudit pack /dev/stdin -o a.txt` loses a.txt, since a pipe doesn't say where it's from. It could instead refuse an existing file that doesn't start with `HFKF`.
 
 ## Rules that must always hold
 1. A keyframe is listed if and only if its stored time is on a different frame from its original label.
@@ -12,14 +13,16 @@
 4. Converting a valid label to a frame number and back gives the same label.
 5. A time is stored as the nearest 16-bit float, and the packed file gives back just what was stored.
 6. A damaged packed file is refused, and never audited as if it were whole.
-7. Packing never overwrites the labels that it reads, and never leaves half a file.
+7. Packing never overwrites the file of labels that it's given, and never leaves half a file.
 8. Every line that isn't blank becomes exactly one keyframe, or stops the command.
+9. A file that's plainly wrong is refused without the rest of it being read, however large it is.
 
 ## Other rules
 - A label is exactly `HH:MM:SS;FF`, with hours up to 23. One with a colon before its frames is non-drop timecode, and is rejected.
-- Blank lines, ASCII white space around a label, CR LF and a byte-order mark at the start of the file are ignored. Anything else on a line is rejected, even a second label or a comment. Blank lines still count in line numbers.
+- Blank lines, any number of spaces, tabs, CRs and form feeds around a label, and a byte-order mark at the start of the file are ignored. Anything else on a line is rejected, even a second label or a comment. Blank lines still count in line numbers.
 - Labels may repeat and come in any order, and a file may have none.
 - The first bad label stops a command, which then writes and lists nothing.
-- `pack` replaces an existing output, unless that's the file of labels.
+- A file of labels whose size or time changes while it's read is refused, even if it was only added to.
+- `pack` replaces an existing output, unless that's the file of labels. An output that's a pipe or standard output is written in order, so a failure can leave part of it.
 - `audit` pairs labels with stored times by their order, and refuses files whose counts differ. A label that was edited after packing is compared with the stored time like any other.
 - A packed file that has a NaN or a negative time, even -0, is refused as damaged.

@@ -17,9 +17,9 @@ Build it with `stet build`, which writes tmp/main. Give it a text file with one 
 - The rate is 29.97 unless you give `pack` the option `--rate 59.94`. `audit` reads it from the packed file.
 - A time that's read back is on the frame whose start is nearest. From about 18 h 12 min on, a time overflows to infinity, which is on no frame.
 - A label that drop-frame counting skips, such as `00:01:00;00`, is rejected, with its line number.
-- `audit` exits with 0 if no keyframe moved, and 1 if any did. Both commands exit with 2 for bad input or a file that can't be read or written. The closing count goes to standard error.
+- `audit` exits with 0 if no keyframe moved, and 1 if any did. Both commands exit with 2 for bad input or a file that can't be read or written, and with 141 if the reader of standard output goes away. The closing count goes to standard error.
 
-The packed format is described at the top of src/packed.stet. Every label of a day at 59.94, which is 5.2 million keyframes, packs in about 0.2 s, and audits in about 0.4 s and 180 MB.
+The packed format is described at the top of src/packed.stet. Every label of a day at 59.94, which is 5.2 million keyframes, packs in about 0.3 s, and audits in about 0.5 s and 180 MB.
 
 ## What's proved
 
@@ -27,25 +27,30 @@ Labels:
 - Text is accepted as a label if and only if it's `HH:MM:SS;FF` and drop-frame counting reaches it.
 - Converting a label to a frame number and back gives the same label, and so does writing it as text and reading that.
 - A later label is a later frame, and no label is as much as 0.2 s from the clock.
-- A file of labels is accepted only if every line is blank or is one label. It then gives one keyframe for each label, in order and with its line number, even if labels repeat. Unless it can't be read, it's refused only at its first bad line. This supposes that the file doesn't change while it's read.
+- A file of labels is accepted only if every line is blank or is one label. It then gives one keyframe for each label, in order and with its line number, even if labels repeat. It's refused only at its first bad line, or if it can't be read or is seen to change. This supposes that the file doesn't change while it's read.
+- However long a line is, only a label's worth of it is kept, beside the buffer for one read.
 
 The packed file:
 - Decoding gives back just the rate and times that were encoded. The decoder accepts only a file with the right header, size and checksum, and no file can crash it.
 - A good file is refused once any one byte is changed, or it's cut short or added to. Wider damage could happen to keep the same CRC-32.
+- Reading stops once a file turns out to have no header, or to be longer than its header says. If the file can be read and doesn't change meanwhile, it's accepted if and only if the whole of it is good.
 
 `audit`:
 - When it succeeds, its output is one line for each keyframe whose time in the packed file is on a different frame from its label in the file of labels, in order, and nothing else. Each has the line number, the label as it was written, the label of the frame that it's now on, and the shift. Its result is 0 if there are none, and otherwise 1.
-- A time in seconds is given the nearest frame, or the later one in a tie. Turning a 16-bit float's bits into seconds is only tested.
-- It prints nothing until it has accepted both files, and it changes no file. It refuses files that it can read only for damage, a bad line or counts that differ.
+- A time in seconds is given the nearest frame, or the later one in a tie, and only infinity is on no frame. Turning a 16-bit float's bits into seconds is only tested.
+- It prints nothing on standard output until it has accepted both files, and it changes no file. It fails only for damage, a bad line, counts that differ, labels that changed while they were read, or a failed read or write.
 
 `pack`:
 - The bytes that it hands over to be saved are a packed file with the chosen rate and each label's time, in order. Rounding a time to a 16-bit float, and writing those bytes out, are only tested.
 - It saves only to its output, and only after it has read the labels without error and checked that the output is a different file. It succeeds only if that save did. Nothing else in the program can change a file.
+- It fails only if the output is the file of labels, the labels are refused, or a file can't be read or written.
 
 ## What's only tested
 
-- Each frame's time is stored as the nearest 16-bit float, and each bit pattern is read as IEEE 754 says. The tests try every frame of a day at both rates, and all 65,536 patterns. That a time never rounds to a NaN or a negative number is also checked at run time.
-- The command line's files and rate reach the right command, and its result or failure becomes the exit code. `pack` accepts a good file of labels.
+- Each frame's time is stored as the nearest 16-bit float, and each bit pattern is read as IEEE 754 says. The tests try every frame of a day at both rates, and all 65,536 patterns. That a time never rounds to a NaN or a negative number, and that a finite one is read back in range, are also checked at run time.
+- The command line's files and rate reach the right command, and its result or failure becomes the exit code.
+- Labels that are rewritten during a command are taken as all old or all new, or are refused. A change is seen by the file's size and time, so one that keeps both is missed.
+- A huge line that's no label is refused without being read to its end (test/run.sh).
 - The messages on standard error are right, including the closing count.
 - Both commands agree with a plain model on generated files, including labels that were edited after packing.
 - The built program's packed file and report match a plain Python version's byte for byte, on every label of a day at both rates (test/whole_day.py).
