@@ -1,9 +1,6 @@
 # Notes
 
 ## Open questions
-- **Which frame does a time belong to?** SPEC.md doesn't say. A keyframe's time is the start of its frame, and a time that's read back belongs to the frame whose start is nearest, or the later one in a tie. A player that rounds down would see more keyframes move: 964 of the first 1,919 frames, starting with `00:00:00;01`, where this tool lists none.
-- **What about a time that a 16-bit float can't hold?** From 65,520 seconds (about 18 h 12 min) on, a time is stored as infinity. Such a keyframe is on no frame, so it's listed, with `infinity` for its new label. It isn't refused.
-- **Which frame rate?** SPEC.md names none. Both drop-frame rates work, 29.97 and 59.94, and 29.97 is the default.
 - **Should `pack` replace a file that isn't a packed one?** It replaces any output but the labels that it's reading. So `pack a.txt -o b.txt` loses another file of labels, and `cat a.txt | keyaudit pack /dev/stdin -o a.txt` loses a.txt, since a pipe doesn't say where it's from. It could instead refuse an existing file that doesn't start with `HFKF`.
 
 ## Rules that must always hold
@@ -18,6 +15,9 @@
 9. A file that's plainly wrong is refused without the rest of it being read, however large it is.
 
 ## Other rules
+- A keyframe's time is the start of its frame. A time that's read back is on the frame whose start is nearest, or the later one in a tie.
+- A time that's too late for a 16-bit float, from 65,520 seconds on, is stored as infinity, and is listed with `infinity` for its new label. It isn't refused.
+- Both drop-frame rates work, 29.97 and 59.94, and 29.97 is the default.
 - A label is exactly `HH:MM:SS;FF`, with hours up to 23. One with a colon before its frames is non-drop timecode, and is rejected.
 - Blank lines, any number of spaces, tabs, CRs and form feeds around a label, and a byte-order mark at the start of the file are ignored. Anything else on a line is rejected, even a second label or a comment. Blank lines still count in line numbers.
 - Labels may repeat and come in any order, and a file may have none.

@@ -15,7 +15,8 @@ Build it with `stet build`, which writes tmp/main. Give it a text file with one 
     3 of 4 keyframes changed frame
 
 - The rate is 29.97 unless you give `pack` the option `--rate 59.94`. `audit` reads it from the packed file.
-- A time that's read back is on the frame whose start is nearest. From about 18 h 12 min on, a time overflows to infinity, which is on no frame.
+- A time that's read back is on the frame whose start is nearest, or the later one in a tie. A player that rounds down will see other frames: at 29.97 it would move 964 of the first 1,919, where this tool lists none.
+- From about 18 h 12 min on, a time overflows to infinity, which is on no frame.
 - A label that drop-frame counting skips, such as `00:01:00;00`, is rejected, with its line number.
 - `audit` exits with 0 if no keyframe moved, and 1 if any did. Both commands exit with 2 for bad input or a file that can't be read or written, and with 141 if the reader of standard output goes away. The closing count goes to standard error.
 
