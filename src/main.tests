@@ -126,6 +126,59 @@ test "pack needs labels to read, and won't write over them" with scenarios {
   })
 }
 
+fn replace_refusal(out: Str) -> CommandResult {
+  refusal("{out}: won't replace a file that isn't a packed keyframe file")
+}
+
+const two_labels = "00:00:01;00\n00:10:00;05\n"
+
+test "pack won't replace another file of labels, but replaces an empty file" with scenarios {
+  with_tool(() => {
+    write_file("a.txt", two_labels)
+    write_file("b.txt", "01:00:01;01\n")
+    expect run_command("pack a.txt -o b.txt") == replace_refusal("b.txt")
+    expect read_file("a.txt") == two_labels and read_file("b.txt") == "01:00:01;01\n"
+
+    write_file("empty.out", "")
+    expect run_command("pack b.txt -o empty.out") == CommandResult {}
+    expect run_command("audit empty.out b.txt") == CommandResult {
+      exit_code: 1,
+      stdout: "line 1: 01:00:01;01 -> 01:00:02;00 (+29 frames)\n",
+      stderr: "1 of 1 keyframe changed frame\n",
+    }
+  })
+}
+
+test "pack mends a damaged file that starts with HFKF, but not a shorter one" with scenarios {
+  with_tool(() => {
+    write_file("a.txt", two_labels)
+    write_file("damaged.hfk", "HFKF")
+    expect run_command("pack a.txt -o damaged.hfk") == CommandResult {}
+    expect run_command("audit damaged.hfk a.txt") == CommandResult {
+      exit_code: 1,
+      stdout: "line 2: 00:10:00;05 -> 00:10:00;00 (-5 frames)\n",
+      stderr: "1 of 2 keyframes changed frame\n",
+    }
+
+    write_file("short.hfk", "HFK")
+    expect run_command("pack a.txt -o short.hfk") == replace_refusal("short.hfk")
+    expect read_file("a.txt") == two_labels and read_file("short.hfk") == "HFK"
+  })
+}
+
+test "a fault in the labels is reported before an output that can't be replaced" with scenarios {
+  bad_labels = "00:00:01;00\n00:01:00;00\n"
+  with_tool(() => {
+    write_file("a.txt", bad_labels)
+    write_file("b.txt", "01:00:01;01\n")
+    expect run_command("pack a.txt -o a.txt") == refusal("--out would overwrite the labels")
+    expect run_command("pack a.txt -o b.txt")
+      == refusal("a.txt:2: drop-frame counting skips this label")
+    expect run_command("pack x -o b.txt") == refusal("x: no such file or folder")
+    expect read_file("a.txt") == bad_labels and read_file("b.txt") == "01:00:01;01\n"
+  })
+}
+
 fn pack_and_audit(labels: Str, options: Str = "") -> CommandResult {
   write_file("labels.txt", labels)
   expect run_command("pack labels.txt -o labels.hfk {options}") == CommandResult {}

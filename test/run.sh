@@ -26,6 +26,13 @@ expect_early_refusal() {
   test ! -e all_read || { echo "$*: read all of $start and 100 MB more"; exit 1; }
 }
 
+# Packs standard input to $1, which has to be refused.
+expect_not_replaced() {
+  expect_exit 2 "$PROGRAM" pack /dev/stdin -o "$1"
+  test ! -s out
+  test "$(cat err)" = "keyaudit: $1: won't replace a file that isn't a packed keyframe file"
+}
+
 printf '00:00:01;00\n00:10:00;05\n' > show.txt
 expect_exit 0 "$PROGRAM" pack show.txt -o show.hfk
 test "$(wc -c < show.hfk)" -eq 22
@@ -56,6 +63,11 @@ expect_text err 'would overwrite the labels'
 ln show.txt hard_link
 expect_exit 2 "$PROGRAM" pack show.txt -o hard_link
 expect_text err 'would overwrite the labels'
+
+# Labels that come through a pipe are safe too.
+cp show.txt a.txt
+cat a.txt | expect_not_replaced a.txt
+cmp a.txt show.txt
 
 expect_exit 2 "$PROGRAM" pack missing -o show.hfk
 expect_text err 'no such file or folder'
