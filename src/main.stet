@@ -23,6 +23,14 @@ claim never uses files except [
 claim never uses io.save_or_print except [save]
 claim never uses save except [pack]
 
+// Nothing is saved over a file that has something in it, unless that starts as a packed file does.
+claim before io.save_or_print(to, _) {
+  to is some(out)
+    and (packed.has_nothing_to_lose(out) or every contents: List<u8> {
+      if io.holds(out.display(), contents) { contents.starts_with("HFKF") }
+    })
+}
+
 // These follow diff.
 const exit_moved: u8 = 1
 const exit_trouble: u8 = 2

@@ -179,6 +179,34 @@ test "a fault in the labels is reported before an output that can't be replaced"
   })
 }
 
+// An output starts with some or all of "HFKF", and then has any bytes at all.
+type MagicBytes = Int where 0 <= it <= 4
+
+table OutName | text: Str {
+  packed      | "out.hfk"
+  labels      | "./b.txt"
+  movie       | "Café show.mov"
+}
+
+test "whatever its name, a file is replaced just if it's empty or starts with HFKF" (
+  name: OutName,
+  magic_bytes: MagicBytes,
+  rest: List<u8>,
+) with scenarios {
+  contents = concat(["HFKF".bytes[..magic_bytes], rest])
+  with_tool(() => {
+    write_file(name.text, contents)
+    outcome = run_command("pack show.txt -o '{name.text}'")
+    if contents.is_empty() or contents.starts_with("HFKF") {
+      expect outcome == CommandResult {}
+      expect packed_bits(name.text) == [0x3C01, 0x60B0, 0x6B09, 0x7C00]
+    } else {
+      expect outcome == replace_refusal(name.text)
+      expect read_file_bytes(name.text) == contents
+    }
+  })
+}
+
 fn pack_and_audit(labels: Str, options: Str = "") -> CommandResult {
   write_file("labels.txt", labels)
   expect run_command("pack labels.txt -o labels.hfk {options}") == CommandResult {}

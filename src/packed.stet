@@ -136,6 +136,13 @@ spec fn size_in_header(start: [u8]) -> Int? {
   18 + 2 * start.load_le64(6)
 }
 
+// Whether the path was seen to lead to nothing, to an empty file or to something that isn't a file.
+pub spec fn has_nothing_to_lose(path: Path) -> Bool {
+  any io.stat(at) returned found {
+    at == path and if found is some(stat) { stat.kind != :file or stat.size == 0 }
+  }
+}
+
 pub proof fn track_survives_round_trip(track: Track) { claim decode(encode(track)) == track }
 
 // A good file is refused once any one of its bytes is changed, even one in the checksum.
