@@ -11,10 +11,11 @@ import ./packed
 import ./report
 import ./timecode { Rate }
 
-// Files are only read by the two `read_file`s, so their claims cover every input.
+// Files are only read by these, so their claims cover every input.
 claim never uses files except [
   packed.read_file,
   keyframes.read_file,
+  packed.may_replace,
   io.is_same_file,
   io.save_or_print,
 ]
@@ -79,16 +80,23 @@ fn pack(labels: Path, out: Path, rate: Rate) -> u8 {
 
   claim if succeeds { result == 0 and io.save_or_print returned _ }
 
-  // It fails only to protect the labels, for a bad line, or if a file can't be read or written.
+  // It fails only to protect a file, for a bad line, or if a file can't be read or written.
   claim if fails {
     io.is_same_file(labels, out) returned true
       or io.is_same_file failed _
       or keyframes.read_file(labels, rate) failed _
+      or packed.may_replace(out) returned false
+      or packed.may_replace(out) failed _
       or io.save_or_print failed _
   }
 
   if io.is_same_file(labels, out) { fail Refused { message: "--out would overwrite the labels" } }
-  save(out, packed.encode(keyframes.to_track(rate, read_keyframes(labels, rate))))
+  file = packed.encode(keyframes.to_track(rate, read_keyframes(labels, rate)))
+  if not packed.may_replace(out) {
+    fail Refused { message: "{out}: won't replace a file that isn't a packed keyframe file" }
+  }
+
+  save(out, file)
   0
 }
 
