@@ -1,9 +1,10 @@
 // These tests run the real main on a simulated machine.
+import file_details
 import sim
 import tasks
 import server/scenarios {
-  CommandResult, check_all_or_nothing, check_concurrent, read_file, read_file_bytes, run_command,
-  start_command, write_file,
+  CommandResult, check_all_or_nothing, check_concurrent, main_host, read_file, read_file_bytes,
+  run_command, start_command, write_file,
 }
 
 const show = "00:00:01;00\n00:10:00;05\n01:00:01;01\n19:00:00;00\n"
@@ -204,6 +205,35 @@ test "whatever its name, a file is replaced just if it's empty or starts with HF
       expect outcome == replace_refusal(name.text)
       expect read_file_bytes(name.text) == contents
     }
+  })
+}
+
+test "an output that can't be read is left alone, unless it's empty" with scenarios {
+  contents = each("", "HFKF", two_labels)
+  with_tool(() => {
+    write_file("out", contents)
+    main_host().run_function(() => file_details.chmod("out", 0o200))
+    outcome = run_command("pack show.txt -o out")
+    if contents.is_empty() {
+      expect outcome == CommandResult {}
+      expect packed_bits("out") == [0x3C01, 0x60B0, 0x6B09, 0x7C00]
+    } else {
+      expect outcome == refusal("out: access is denied")
+      expect read_file("out") == contents
+    }
+  })
+}
+
+test "whichever file operation fails, another file of labels is left alone" with scenarios {
+  operation = each(0..=25)
+  with_tool(() => {
+    write_file("b.txt", two_labels)
+    before = main_host().edit_disk(disk => copy disk.files)
+    main_host().edit_disk(disk => { disk.failing_calls = [operation] })
+    outcome = run_command("pack show.txt -o b.txt")
+    expect outcome.exit_code == 2 and outcome.stdout == ""
+    expect main_host().edit_disk(disk => copy disk.files) == before
+    if operation == 25 { expect outcome == replace_refusal("b.txt") }  // So none was left out.
   })
 }
 

@@ -69,6 +69,41 @@ cp show.txt a.txt
 cat a.txt | expect_not_replaced a.txt
 cmp a.txt show.txt
 
+# A file is judged by what it holds, whatever name or link leads to it.
+ln -s a.txt a_link
+ln a.txt a_hard_link
+expect_not_replaced a_link < show.txt
+expect_not_replaced a_hard_link < show.txt
+expect_exit 2 sh -c '"$PROGRAM" pack show.txt -o /dev/stdout 1<> a.txt'
+expect_text err "/dev/stdout: won't replace"
+cmp a.txt show.txt
+
+printf 'HFKF, damaged' > old.hfk
+ln -s old.hfk old_link
+ln -s absent.hfk dangling_link
+expect_exit 0 "$PROGRAM" pack show.txt -o old_link
+expect_exit 0 "$PROGRAM" pack show.txt -o dangling_link
+cmp old.hfk show.hfk
+cmp absent.hfk show.hfk
+
+# This terabyte takes no space, but it would take minutes to read.
+dd if=/dev/null of=huge.mov bs=1048576 seek=1048576 2> err
+expect_exit 2 timeout 10 "$PROGRAM" pack show.txt -o huge.mov
+expect_text err "huge.mov: won't replace"
+test "$(wc -c < huge.mov)" -eq 1099511627776
+rm huge.mov
+
+# Standard output, a device and a pipe are written. Reading this pipe first would wait forever.
+"$PROGRAM" pack show.txt -o /dev/stdout > new.hfk
+cmp new.hfk show.hfk
+"$PROGRAM" pack show.txt -o /dev/stdout | cmp - show.hfk
+expect_exit 0 "$PROGRAM" pack show.txt -o /dev/null
+mkfifo pipe
+timeout 10 cat pipe > piped.hfk &
+expect_exit 0 timeout 10 "$PROGRAM" pack show.txt -o pipe
+wait
+cmp piped.hfk show.hfk
+
 expect_exit 2 "$PROGRAM" pack missing -o show.hfk
 expect_text err 'no such file or folder'
 
