@@ -1,7 +1,7 @@
 # Notes
 
 ## Open questions
-- **Should `pack` replace a file that isn't a packed one?** It replaces any output but the labels that it's reading. So `pack a.txt -o b.txt` loses another file of labels, and `cat a.txt | keyaudit pack /dev/stdin -o a.txt` loses a.txt, since a pipe doesn't say where it's from. It could instead refuse an existing file that doesn't start with `HFKF`.
+None.
 
 ## Rules that must always hold
 1. A keyframe is listed if and only if its stored time is on a different frame from its original label.
@@ -10,9 +10,10 @@
 4. Converting a valid label to a frame number and back gives the same label.
 5. A time is stored as the nearest 16-bit float, and the packed file gives back just what was stored.
 6. A damaged packed file is refused, and never audited as if it were whole.
-7. Packing never overwrites the file of labels that it's given, and never leaves half a file.
+7. Packing never overwrites my labels, however they reach it, or any other file that has something in it and doesn't start as a packed file does.
 8. Every line that isn't blank becomes exactly one keyframe, or stops the command.
 9. A file that's plainly wrong is refused without the rest of it being read, however large it is.
+10. Packing over an earlier packed file still works, and never leaves half a file.
 
 ## Other rules
 - A keyframe's time is the start of its frame. A time that's read back is on the frame whose start is nearest, or the later one in a tie.
@@ -23,6 +24,9 @@
 - Labels may repeat and come in any order, and a file may have none.
 - The first bad label stops a command, which then writes and lists nothing.
 - A file of labels whose size or time changes while it's read is refused, even if it was only added to.
-- `pack` replaces an existing output, unless that's the file of labels. An output that's a pipe or standard output is written in order, so a failure can leave part of it.
+- `pack` reports the first of these that it finds: an output that's the file of labels, labels that are bad or can't be read, and an output that it won't replace.
+- An output whose size is 0 counts as empty, even if it can't be read.
+- If standard output is redirected to an ordinary file, `-o /dev/stdout` is a name for that file. So `> new.hfk` works, and `>> notes.txt` is refused if notes.txt has text in it.
+- An output that's a pipe or standard output is written in order, so a failure can leave part of it.
 - `audit` pairs labels with stored times by their order, and refuses files whose counts differ. A label that was edited after packing is compared with the stored time like any other.
 - A packed file that has a NaN or a negative time, even -0, is refused as damaged.

@@ -18,7 +18,9 @@ Build it with `stet build`, which writes tmp/main. Give it a text file with one 
 - A time that's read back is on the frame whose start is nearest, or the later one in a tie. A player that rounds down will see other frames: at 29.97 it would move 964 of the first 1,919, where this tool lists none.
 - From about 18 h 12 min on, a time overflows to infinity, which is on no frame.
 - A label that drop-frame counting skips, such as `00:01:00;00`, is rejected, with its line number.
-- `audit` exits with 0 if no keyframe moved, and 1 if any did. Both commands exit with 2 for bad input or a file that can't be read or written, and with 141 if the reader of standard output goes away. The closing count goes to standard error.
+- If the output is an ordinary file that exists, by whatever name or link, `pack` replaces it only if it's empty or starts with `HFKF`, as a packed file does. Any other is refused and left as it was, and so is one whose start can't be read. No option forces it, so delete the file yourself. A pipe or a device is written without this check.
+- That check has two limits. A file is judged by its first four bytes alone, so a damaged packed file is replaced, and so is any other file that starts with `HFKF`. And a file that another program writes between the check and the save isn't seen.
+- `audit` exits with 0 if no keyframe moved, and 1 if any did. Both commands exit with 2 for bad input or a file that can't be read, written or replaced, and with 141 if the reader of standard output goes away. The closing count goes to standard error.
 
 The packed format is described at the top of src/packed.stet. Every label of a day at 59.94, which is 5.2 million keyframes, packs in about 0.3 s, and audits in about 0.5 s and 180 MB.
 
@@ -44,7 +46,8 @@ The packed file:
 `pack`:
 - The bytes that it hands over to be saved are a packed file with the chosen rate and each label's time, in order. Rounding a time to a 16-bit float, and writing those bytes out, are only tested.
 - It saves only to its output, and only after it has read the labels without error and checked that the output is a different file. It succeeds only if that save did. Nothing else in the program can change a file.
-- It fails only if the output is the file of labels, the labels are refused, or a file can't be read or written.
+- It saves only if it has read `HFKF` at the start of the output, or the system has said that the output is missing, empty or not an ordinary file. That check opens only what it has seen to be an ordinary file, and asks for just its first four bytes.
+- It fails only if the output is the file of labels or fails that check, the labels are refused, or a file can't be read or written. These two rules suppose that the output doesn't change meanwhile.
 
 ## What's only tested
 
@@ -52,8 +55,9 @@ The packed file:
 - The command line's files and rate reach the right command, and its result or failure becomes the exit code.
 - Labels that are rewritten during a command are taken as all old or all new, or are refused. A change is seen by the file's size and time, so one that keeps both is missed.
 - A huge line that's no label is refused without being read to its end (test/run.sh).
-- The messages on standard error are right, including the closing count.
+- The messages on standard error are right, including the closing count and which of `pack`'s refusals comes first.
 - Both commands agree with a plain model on generated files, including labels that were edited after packing.
 - The built program's packed file and report match a plain Python version's byte for byte, on every label of a day at both rates (test/whole_day.py).
 - A link to the labels counts as the same file, and labels may come from a pipe (test/run.sh).
+- An output is judged by the file that a link or /dev/stdout leads to, a huge one is refused at once, and a pipe or a device is still written (test/run.sh).
 - A kill, a power loss or a failing disk during `pack` leaves the old packed file or the new one.
