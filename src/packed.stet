@@ -1,28 +1,44 @@
 // The packed keyframe format. Its numbers are little-endian.
 //
-//   4 bytes       "HFKF"
-//   1 byte        the version, which is 1
-//   1 byte        the frame rate: 30 for 29.97, or 60 for 59.94
-//   8 bytes       how many keyframes there are
-//   2 bytes each  their times in seconds, as IEEE 754 binary16, from zero to infinity
-//   4 bytes       the CRC-32 of all that comes before it
+//   4 bytes        "HFKF"
+//   1 byte         the version: 1 if there are no runs, and otherwise 2
+//   1 byte         the frame rate: 30 for 29.97, or 60 for 59.94
+//   8 bytes        how many keyframes there are
+//   8 bytes        how many runs there are, in version 2 only
+//   2 bytes each   the keyframes' times in seconds, as IEEE 754 binary16, from zero to infinity
+//   12 bytes each  the runs, in order: 8 for its first keyframe's position, 4 for its start's frame
+//   4 bytes        the CRC-32 of all that comes before it
+//
+// A run is a stretch of keyframes whose times are measured from one start. It lasts until the next
+// run, and any times before the first run are measured from 00:00:00;00.
 
 must only panic explicitly
 
 import crc
 import io
 import ./stored_time { StoredTime }
-import ./timecode { Rate }
+import ./timecode { Frame, Rate }
 
 const magic = "HFKF"
-const version: u8 = 1
 const version_at = 4
 const rate_at = 5
 const count_at = 6
-const header_size = 14
+const run_count_at = 14
+const run_size = 12
 const checksum_size = 4
+const min_file_size = 18
 
-pub data Track { rate: Rate, times: List<StoredTime> }
+// `first` is the position in the track of the run's first keyframe.
+pub data Run { first: Size, start: Frame }
+
+pub data Track { rate: Rate, times: List<StoredTime>, runs: List<Run> = [] }
+  where runs_fit(runs, rate, times.size)
+
+// Whether the runs are in order, and each has a keyframe and a start that's within the day.
+pub fn runs_fit(runs: [Run], rate: Rate, count: Size) -> Bool {
+  runs.all(run => run.first < count and run.start < rate.frames_per_day())
+    and every i in 1..runs.size { runs[i - 1].first < runs[i].first }
+}
 
 pub table Damage  | message: Str {
   not_packed      | "this isn't a packed keyframe file"
@@ -31,32 +47,52 @@ pub table Damage  | message: Str {
   wrong_checksum  | "the file is damaged: its checksum doesn't match"
   unknown_rate    | "the file's frame rate is neither 29.97 nor 59.94"
   impossible_time | "the file has a time that's negative or not a number"
+  impossible_run  | "the file has a start that's outside the day or out of place"
 }
 
 // Whether the file is this track in the layout above.
 pub spec fn holds(file: [u8], track: Track) -> Bool {
-  file.size == 18 + 2 * track.times.size
+  times_at = if track.runs.is_empty() { 14 } else { 22 }
+  runs_at = times_at + 2 * track.times.size
+  file.size == runs_at + 12 * track.runs.size + 4
     and has_header(file, track)
-    and (every i, time in track.times { file.load_le16(14 + 2 * i) == time.bits })
+    and (every i, time in track.times { file.load_le16(times_at + 2 * i) == time.bits })
+    and (every i, run in track.runs { has_run(file, runs_at + 12 * i, run) })
     and file.load_le32(file.size - 4) == crc.crc32_of(0, file[..file.size - 4])
 }
 
 spec fn has_header(file: [u8], track: Track) -> Bool {
   file.size >= 14
     and file[..4] == "HFKF".bytes
-    and file[4] == 1
     and file[5] == track.rate.nominal
     and file.load_le64(6) == track.times.size
+    and if track.runs.is_empty() {
+      file[4] == 1
+    } else {
+      file[4] == 2 and file.le64(14) is some(run_count) and run_count == track.runs.size
+    }
+}
+
+spec fn has_run(file: [u8], at: Int, run: Run) -> Bool {
+  0 <= at <= file.size - 12
+    and file.load_le64(at) == run.first
+    and file.load_le32(at + 8) == run.start
 }
 
 pub fn encode(track: Track) -> List<u8> {
   claim holds(result, track)
 
   var file = copy magic.bytes
-  file.push(version)
+  file.push(if track.runs.is_empty() { 1 } else { 2 })
   file.push(u8(track.rate.nominal))
   file.put_le64(u64(track.times.size))
+  if not track.runs.is_empty() { file.put_le64(u64(track.runs.size)) }
   for time in track.times { file.put_le16(time.bits) }
+  for run in track.runs {
+    file.put_le64(u64(run.first))
+    file.put_le32(u32(run.start))
+  }
+
   file.put_le32(crc.crc32(0, file))
   file
 }
@@ -69,14 +105,13 @@ pub fn decode(file: [u8]) -> Track fails Damage {
   }
 
   if not file.starts_with(magic) { fail :not_packed }
-  if file.size < header_size + checksum_size { fail :wrong_size }
-  if file[version_at] != version { fail :unknown_version }
+  if file.size < min_file_size { fail :wrong_size }
+  times_at = header_size(file[version_at]) else fail :unknown_version
 
-  // The count is only compared with the file's size, so a false one can't fill memory.
+  // The counts are first compared with the file's size, so a false one can't fill memory.
+  if file.size != expected_size(file, times_at) { fail :wrong_size }
+  runs_at = times_at + 2 * Int(file.load_le64(count_at))
   checksum_at = file.size - checksum_size
-  body = file[header_size..checksum_at]
-  count = body.size / 2
-  if body.size % 2 != 0 or file.load_le64(count_at) != u64(count) { fail :wrong_size }
   if file.load_le32(checksum_at) != crc.crc32(0, file[..checksum_at]) { fail :wrong_checksum }
 
   rate: Rate = match file[rate_at] {
@@ -85,12 +120,43 @@ pub fn decode(file: [u8]) -> Track fails Damage {
     else => fail :unknown_rate
   }
 
+  times = decode_times(file[times_at..runs_at]) else fail :impossible_time
+  runs = decode_runs(file[runs_at..checksum_at]) else fail :impossible_run
+  if runs.is_empty() != (file[version_at] == 1) { fail :impossible_run }
+  if not runs_fit(runs, rate, times.size) { fail :impossible_run }
+  Track { rate, times, runs }
+}
+
+table header_size(version: u8) -> Size? {
+  1    => 14
+  2    => 22
+  else => none
+}
+
+// The size of a packed file that starts with these bytes. It counts no runs until it has the whole
+// header, which is `times_at` bytes.
+fn expected_size(start: [u8], times_at: Size) -> i128 {
+  require start.size >= min_file_size
+
+  run_count = start.first_items(times_at).le64(run_count_at) else 0
+  2 * i128(start.load_le64(count_at)) + run_size * i128(run_count) + times_at + checksum_size
+}
+
+fn decode_times(bytes: [u8]) -> List<StoredTime>? {
   var times = List<StoredTime>()
-  for i in 0..count {
-    times.push(StoredTime.from_bits(body.load_le16(2 * i)) else fail :impossible_time)
+  for i in 0..bytes.size / 2 { times.push(try StoredTime.from_bits(bytes.load_le16(2 * i))) }
+  times
+}
+
+fn decode_runs(bytes: [u8]) -> List<Run>? {
+  var runs = List<Run>()
+  for i in 0..bytes.size / run_size {
+    first = try Size.of(bytes.load_le64(run_size * i))
+    start = try Frame.of(bytes.load_le32(run_size * i + 8))
+    runs.push(Run { first, start })
   }
 
-  Track { rate, times }
+  runs
 }
 
 pub fn read_file(path: Path) -> Track {
@@ -123,17 +189,21 @@ pub fn read_file(path: Path) -> Track {
 
 // If this is false, `decode` refuses these bytes just as it would with any more after them.
 fn could_start_file(start: [u8]) -> Bool {
-  if start.size < header_size + checksum_size { return true }
-  body_size = start.size - header_size - checksum_size
+  if start.size < min_file_size { return true }
   start.starts_with(magic)
-    and start[version_at] == version
-    and u64(body_size.ceil_div(2)) <= start.load_le64(count_at)
+    and header_size(start[version_at]) is some(times_at)
+    and start.size <= expected_size(start, times_at)
 }
 
-// The size of a packed file that starts with these bytes, if they have its header.
+// The size of a packed file that starts with these bytes, if they have its header. Until the count
+// of runs has been read, it's the least that the size could be.
 spec fn size_in_header(start: [u8]) -> Int? {
-  if start.size < 14 or start[..4] != "HFKF".bytes or start[4] != 1 { return none }
-  18 + 2 * start.load_le64(6)
+  if start.size < 14 or start[..4] != "HFKF".bytes { return none }
+  match start[4] {
+    1 => 18 + 2 * start.load_le64(6)
+    2 => 26 + 2 * start.load_le64(6) + 12 * (start.le64(14) else 0)
+    else => none
+  }
 }
 
 // Whether a save to this path would lose nothing but a packed file, which can be made again.

@@ -7,9 +7,14 @@ fn sample() -> Track {
   }
 }
 
-// Returns the sample's file with one byte changed, and a checksum that's right for the change.
-fn forged(at: Size, byte: u8) -> List<u8> {
-  var file = encode(sample())
+// The second start is the day's last frame.
+fn sample_with_runs() -> Track {
+  Track { ..sample(), runs: [Run { first: 0, start: 107_892 }, Run { first: 1, start: 2_589_407 }] }
+}
+
+// Returns the track's file with one byte changed, and a checksum that's right for the change.
+fn forged(at: Size, byte: u8, track: Track = sample()) -> List<u8> {
+  var file = encode(track)
   file[at] = byte
   file.truncate(file.size - 4)
   file.put_le32(crc.crc32(0, file))
@@ -28,10 +33,31 @@ test "the format, worked by hand" {
   expect decode(file) == sample()
 }
 
-test "decoding undoes encoding" (track: Track) { expect decode(encode(track)) == track }
+test "the format with runs, worked by hand" {
+  header = concat(["HFKF", [2, 30], [2, 0, 0, 0, 0, 0, 0, 0], [2, 0, 0, 0, 0, 0, 0, 0]])
+  first_run = concat([[0, 0, 0, 0, 0, 0, 0, 0], [0x74, 0xA5, 0x01, 0]])
+  second_run = concat([[1, 0, 0, 0, 0, 0, 0, 0], [0xDF, 0x82, 0x27, 0]])
+  checksum = u32(0x8947b271).le_bytes()
+  file = concat([header, [0x01, 0x3C, 0x00, 0x7C], first_run, second_run, checksum])
+  expect encode(sample_with_runs()) == file
+  expect decode(file) == sample_with_runs()
+}
+
+// A run begins at each keyframe that has a start.
+test "decoding undoes encoding" (rate: Rate, keyframes: List<(StoredTime, Frame?)>) {
+  var runs = List<Run>()
+  for first, (_, frame) in keyframes {
+    if frame is some(start) {
+      runs.push(Run { first, start: start % rate.frames_per_day() })
+    }
+  }
+
+  track = Track { rate, times: keyframes.map(((time, _)) => time), runs }
+  expect decode(encode(track)) == track
+}
 
 test "a file that's cut short anywhere, or has more after it, is refused" {
-  file = encode(sample())
+  file = encode(each(sample(), sample_with_runs()))
   for size in 0..4 { expect decode(file[..size]) fails :not_packed }
   for size in 4..file.size { expect decode(file[..size]) fails :wrong_size }
   expect decode(file + [0]) fails :wrong_size
@@ -39,18 +65,19 @@ test "a file that's cut short anywhere, or has more after it, is refused" {
 }
 
 test "a change to any one byte is refused" {
-  file = encode(sample())
+  (track, header_end) = each((sample(), 14), (sample_with_runs(), 22))
+  file = encode(track)
   for at in 0..file.size {
-    expected: Damage = match at {
-      0..=3 => :not_packed
-      4 => :unknown_version
-      6..=13 => :wrong_size
-      else => :wrong_checksum
-    }
-
     for flipped in 1..=255 {
       var damaged = copy file
       damaged[at] ^= u8(flipped)
+      expected: Damage = match at {
+        0..=3 => :not_packed
+        4 => if damaged[4] is 1 | 2 { :wrong_size } else { :unknown_version }
+        5 => :wrong_checksum
+        else => if at < header_end { :wrong_size } else { :wrong_checksum }
+      }
+
       expect damage_in(damaged) == expected
     }
   }
@@ -61,4 +88,23 @@ test "impossible fields are refused even under a good checksum" {
   expect decode(forged(13, 0x80)) fails :wrong_size  // Twice this count wraps around to the size.
   expect decode(forged(15, 0xBC)) fails :impossible_time  // This one is negative.
   expect decode(forged(16, 0x01)) fails :impossible_time  // This one is a NaN.
+}
+
+test "impossible runs are refused even under a good checksum" {
+  track = sample_with_runs()
+  expect decode(forged(21, 0x40, track)) fails :wrong_size   // 12 times this count wraps around.
+  expect decode(forged(26, 1, track)) fails :impossible_run  // Both begin at one keyframe.
+  expect decode(forged(38, 2, track)) fails :impossible_run  // This one is after the last keyframe.
+  expect decode(forged(45, 0xFF, track)) fails :impossible_run
+  expect decode(forged(46, 0xE0, track)) fails :impossible_run  // This one starts the next day.
+  expect decode(forged(49, 0xFF, track)) fails :impossible_run
+
+  no_runs = concat(["HFKF", [2, 30], [0; 16]])
+  expect decode(concat([no_runs, crc.crc32(0, no_runs).le_bytes()])) fails :impossible_run
+}
+
+test "reading goes on to the end of a good file, and no further" {
+  file = encode(each(sample(), sample_with_runs()))
+  for size in 0..=file.size { expect could_start_file(file[..size]) }
+  expect not could_start_file(file + [0])
 }
