@@ -4,10 +4,13 @@ must only panic explicitly
 
 import ./keyframes { Keyframe }
 import ./packed { Track }
-import ./timecode { Label }
+import ./timecode { Label, Rate }
 
-// `position` is the keyframe's place in the track. It has no new label if its time is infinity.
-pub data Move { position: Size, new_label: Label? }
+// Where a keyframe is read back. A frame after the day's last has a number, but no label.
+pub type Landing = on(Label) | past_day(frame: Size) | infinity
+
+// `position` is the keyframe's place in the track.
+pub data Move { position: Size, landing: Landing }
 
 pub fn find_moves(originals: [Keyframe], track: Track) -> List<Move> {
   proved require originals.size == track.times.size
@@ -19,7 +22,7 @@ pub fn find_moves(originals: [Keyframe], track: Track) -> List<Move> {
 
   claim every i in 1..result.size { result[i - 1].position < result[i].position }
 
-  // Its new label leads the editor to the frame that it's on now.
+  // Its landing leads the editor to the frame that it's on now.
   claim every move in result { names_landing(move, track) }
 
   var moves = List<Move>()
@@ -29,23 +32,36 @@ pub fn find_moves(originals: [Keyframe], track: Track) -> List<Move> {
       (any move in moves { move.position == i }) == has_moved(originals, track, i)
     }
 
-    landed = track.times[position].frame(track.rate)
+    offset = track.times[position].frame(track.rate)
+    landed: Size? = offset.map(frames => track.start_of(position) + frames)
     if landed != original.label.frame() {
-      moves.push(Move { position, new_label: landed.map(frame => track.rate.label(frame)) })
+      moves.push(Move { position, landing: landing_at(track.rate, landed) })
     }
   }
 
   moves
 }
 
+fn landing_at(rate: Rate, landed: Size?) -> Landing {
+  frame = landed else return :infinity
+  if frame < rate.frames_per_day() { :on(rate.label(frame)) } else { :past_day(frame) }
+}
+
+// The frame that a keyframe is read back on, counting from midnight. Infinity is on none.
+spec fn frame_now(track: Track, position: Int) -> Int? {
+  offset = try track.times[position].frame(track.rate)
+  packed.start_in(track.runs, position) + offset
+}
+
 spec fn has_moved(originals: [Keyframe], track: Track, position: Int) -> Bool {
-  track.times[position].frame(track.rate) != originals[position].label.frame()
+  frame_now(track, position) != originals[position].label.frame()
 }
 
 spec fn names_landing(move: Move, track: Track) -> Bool {
-  move.position < track.times.size and match move.new_label {
-    some(label) =>
-      label.rate == track.rate and track.times[move.position].frame(track.rate) == label.frame()
-    none => track.times[move.position].frame(track.rate) is none
+  move.position < track.times.size and match move.landing {
+    :on(label) => label.rate == track.rate and frame_now(track, move.position) == label.frame()
+    :past_day(frame) =>
+      frame >= track.rate.frames_per_day() and frame_now(track, move.position) == frame
+    :infinity => frame_now(track, move.position) is none
   }
 }

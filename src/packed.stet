@@ -40,6 +40,20 @@ pub fn runs_fit(runs: [Run], rate: Rate, count: Size) -> Bool {
     and every i in 1..runs.size { runs[i - 1].first < runs[i].first }
 }
 
+// The frame that the time at this position is measured from.
+pub fn Track.start_of(self, position: Size) -> Frame {
+  claim result == start_in(@runs, position)
+
+  begun = @runs.partition_point(run => run.first <= position)
+  if begun == 0 { 0 } else { @runs[begun - 1].start }
+}
+
+// The start of the last run that has begun by this position.
+pub spec fn start_in(runs: [Run], position: Int) -> Frame {
+  last = runs.last() else return 0
+  if last.first <= position { last.start } else { start_in(runs[..runs.size - 1], position) }
+}
+
 pub table Damage  | message: Str {
   not_packed      | "this isn't a packed keyframe file"
   unknown_version | "the file is of a version that this program can't read"

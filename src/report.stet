@@ -3,24 +3,30 @@
 must only panic explicitly
 
 import io
-import ./audit { Move }
+import ./audit { Landing, Move }
 import ./keyframes { Keyframe }
-import ./timecode { Label }
 
 // A line such as "line 3: 01:00:01;01 -> 01:00:02;00 (+29 frames)".
-pub spec fn line_for(original: Keyframe, new_label: Label?) -> [u8] {
+pub spec fn line_for(original: Keyframe, landing: Landing) -> [u8] {
   start = "line ".bytes + signed_decimal(original.line) + ": " + original.label.bytes()[..] + " -> "
-  label = new_label else return start + "infinity (too late for a 16-bit float)\n"
-  shift = label.frame() - original.label.frame()
+  match landing {
+    :on(label) => start + label.bytes()[..] + shift_text(label.frame() - original.label.frame())
+    :past_day(frame) =>
+      start + "past the end of the day" + shift_text(frame - original.label.frame())
+    :infinity => start + "infinity (too late for a 16-bit float)\n"
+  }
+}
+
+spec fn shift_text(shift: Int) -> [u8] {
   sign = if shift < 0 { " (-".bytes } else { " (+".bytes }
   unit = if shift == 1 or shift == -1 { " frame)\n".bytes } else { " frames)\n".bytes }
-  start + label.bytes()[..] + sign + signed_decimal(shift.abs()) + unit
+  sign + signed_decimal(shift.abs()) + unit
 }
 
 // A line for each move, in order.
 pub spec fn listing(originals: [Keyframe], moves: [Move]) -> [u8] {
   moves.flat_map(move => if originals.get(move.position) is some(original) {
-    line_for(original, move.new_label)
+    line_for(original, move.landing)
   } else {
     []
   })
@@ -34,27 +40,37 @@ pub fn print_listing(originals: [Keyframe], moves: [Move]) {
     var line = List<u8>()
     for move in moves {
       line.clear()
-      add_move(edit line, originals[move.position], move.new_label)
+      add_move(edit line, originals[move.position], move.landing)
       add(line)
     }
   })
 }
 
-fn add_move(edit out: List<u8>, original: Keyframe, new_label: Label?) {
-  claim out == old out + line_for(original, new_label)
+fn add_move(edit out: List<u8>, original: Keyframe, landing: Landing) {
+  claim out == old out + line_for(original, landing)
 
   out.extend("line ")
   out.extend_number(original.line, 10)
   out.extend(": ")
   out.extend(original.label.bytes())
   out.extend(" -> ")
-  label = new_label else {
-    out.extend("infinity (too late for a 16-bit float)\n")
-    return
+  match landing {
+    :on(label) => {
+      out.extend(label.bytes())
+      add_shift(edit out, original.label.frame(), label.frame())
+    }
+    :past_day(frame) => {
+      out.extend("past the end of the day")
+      add_shift(edit out, original.label.frame(), frame)
+    }
+    :infinity => out.extend("infinity (too late for a 16-bit float)\n")
   }
+}
 
-  shift = label.frame() - original.label.frame()
-  out.extend(label.bytes())
+inline fn add_shift(edit out: List<u8>, from: Size, to: Size) {
+  claim out == old out + shift_text(to - from)
+
+  shift = to - from
   out.extend(if shift < 0 { " (-" } else { " (+" })
   out.extend_number(shift.abs(), 10)
   out.extend(if shift.abs() == 1 { " frame)\n" } else { " frames)\n" })

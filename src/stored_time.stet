@@ -1,6 +1,7 @@
 // A keyframe's time in seconds as a 16-bit float, and the frame that it's on when it's read back.
 //
-// Frame n starts at n * 1001 / (1000 * nominal) seconds.
+// Times and frames here count from the start of the keyframe's section. Frame n begins
+// n * 1001 / (1000 * nominal) seconds after it.
 
 must only panic explicitly
 
