@@ -6,7 +6,7 @@ fn label(text: Str) -> Label { Label.parse(:fps_29_97, text) }
 
 // Audits the original labels against a track that was packed from `stored`.
 fn moves_between(originals: [Str], stored: [Str]) -> List<Move> {
-  find_moves(keyframes_at(originals), keyframes.to_track(:fps_29_97, keyframes_at(stored)))
+  find_moves(keyframes_at(originals), keyframes.to_track(:fps_29_97, keyframes_at(stored), []))
 }
 
 fn keyframes_at(labels: [Str]) -> List<Keyframe> {

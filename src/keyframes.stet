@@ -5,9 +5,10 @@ must only panic explicitly
 import io
 import system
 import ./lines { lines_in }
-import ./packed { Track }
+import ./packed { Run, Track }
+import ./sections
 import ./stored_time { StoredTime }
-import ./timecode { Label, Problem, Rate }
+import ./timecode { Frame, Label, Problem, Rate }
 
 // `line` is the keyframe's line in the file, counting from 1.
 pub data Keyframe { line: Int, label: Label }
@@ -56,6 +57,10 @@ pub fn read_file(path: Path, rate: Rate) -> List<Keyframe> {
   // However long a line is, no more than a label and its LF has to be in the buffer, or is kept.
   claim before io.Reader.fill(_, wanted) { wanted <= 12 }
   claim before lines.read_short_line(_, _, max_size) { max_size <= 12 }
+
+  claim if succeeds {
+    every keyframe in result { keyframe.label.rate == rate }
+  }
 
   // A read that fails is never taken for the end of the file.
   claim if succeeds { io.Reader.fill never failed }
@@ -114,18 +119,32 @@ pub fn read_file(path: Path, rate: Rate) -> List<Keyframe> {
   found
 }
 
-// Whether the track has each keyframe's time, in order, and no other.
-pub spec fn are_stored_in(keyframes: [Keyframe], track: Track) -> Bool {
+pub fn frames_of(keyframes: [Keyframe]) -> List<Frame> {
+  keyframes.map(keyframe => keyframe.label.frame())
+}
+
+// Whether the track has each keyframe's start and its time from there, in order, and no other.
+pub spec fn are_stored_in(keyframes: [Keyframe], starts: [Frame], track: Track) -> Bool {
   track.times.size == keyframes.size and every i, keyframe in keyframes {
-    track.times[i] == StoredTime.of_frame(track.rate, keyframe.label.frame())
+    start = packed.start_in(track.runs, i)
+    sections.belongs_to(keyframe.label.frame(), start, starts)
+      and track.times[i] == StoredTime.of_frame(track.rate, keyframe.label.frame() - start)
   }
 }
 
-pub fn to_track(rate: Rate, keyframes: [Keyframe]) -> Track {
-  claim result.rate == rate and are_stored_in(keyframes, result)
+// The starts may repeat and come in any order.
+pub fn to_track(rate: Rate, keyframes: [Keyframe], starts: [Frame]) -> Track {
+  proved require every keyframe in keyframes { keyframe.label.rate == rate }
+  claim result.rate == rate and are_stored_in(keyframes, starts, result)
 
-  Track {
-    rate,
-    times: keyframes.map(keyframe => StoredTime.of_frame(rate, keyframe.label.frame())),
+  sorted_starts = starts.sorted()
+  var times = List<StoredTime>(), runs = List<Run>()
+  for position, keyframe in keyframes {
+    frame = keyframe.label.frame()
+    start = sections.start_for(frame, sorted_starts)
+    if start != (runs.last()?.start else 0) { runs.push(Run { first: position, start }) }
+    times.push(StoredTime.of_frame(rate, frame - start))
   }
+
+  Track { rate, times, runs }
 }

@@ -9,7 +9,7 @@ import ./audit
 import ./keyframes { BadLine, Keyframe }
 import ./packed
 import ./report
-import ./timecode { Rate }
+import ./timecode { Frame, Rate }
 
 // Files are only read by these, so their claims cover every input.
 claim never uses files except [
@@ -46,9 +46,12 @@ Command is cli.Cli
 data PackOptions {
   out: cli.File,            // the packed file to write
   rate: Rate = :fps_29_97,  // frames per second: 29.97 or 59.94
+  starts: cli.File?,        // a file of labels that begin sections, to measure times from
 }
 
-PackOptions is cli.Cli { out as "-o --out PACKED", rate as "--rate FPS" }
+PackOptions is cli.Cli {
+  out as "-o --out PACKED", rate as "--rate FPS", starts as "--starts STARTS"
+}
 
 // Input that the program won't work on.
 type Refused { message: Text }
@@ -59,21 +62,43 @@ fn read_keyframes(path: Path, rate: Rate) -> List<Keyframe> {
   }
 }
 
-fn pack(labels: Path, out: Path, rate: Rate) -> u8 {
-  // Nothing is written over the labels, or until all of them have been accepted.
+fn read_starts(starts: Path?, rate: Rate) -> List<Frame> {
+  path = starts else return []
+  keyframes.frames_of(read_keyframes(path, rate))
+}
+
+// Refuses an output that's this input. If the system can't tell, it returns the reason.
+fn refuse_if_output(input: Path, out: Path, what: Str) -> io.Error? {
+  is_same = io.is_same_file(input, out) catch e { return e }
+  if is_same { fail Refused { message: "--out would overwrite the {what}" } }
+  none
+}
+
+fn pack(labels: Path, starts: Path?, out: Path, rate: Rate) -> u8 {
+  // Nothing is written over the labels or the starts, or until all of them have been accepted.
   claim before io.save_or_print(to, _) {
     to == some(out)
       and io.is_same_file(labels, out) returned false
       and read_keyframes(labels, rate) returned _
+      and if starts is some(path) {
+        io.is_same_file(path, out) returned false and read_keyframes(path, rate) returned _
+      }
   }
 
-  // What's saved is a packed file of these labels' times, at this rate.
+  // What's saved is a packed file of these labels' times from these starts, at this rate.
   claim before save(_, file) {
     any packed.encode(track) returned _ {
       packed.holds(file, track)
         and track.rate == rate
         and any keyframes.read_file(from, at_rate) returned originals {
-          from == labels and at_rate == rate and keyframes.are_stored_in(originals, track)
+          from == labels and at_rate == rate and match starts {
+            some(path) => any keyframes.read_file(starts_from, starts_rate) returned listed {
+              starts_from == path
+                and starts_rate == rate
+                and keyframes.are_stored_in(originals, keyframes.frames_of(listed), track)
+            }
+            none => keyframes.are_stored_in(originals, [], track)
+          }
         }
     }
   }
@@ -85,18 +110,24 @@ fn pack(labels: Path, out: Path, rate: Rate) -> u8 {
     io.is_same_file(labels, out) returned true
       or io.is_same_file failed _
       or keyframes.read_file(labels, rate) failed _
+      or (starts is some(path)
+        and (io.is_same_file(path, out) returned true or keyframes.read_file(path, rate) failed _))
       or packed.may_replace(out) returned false
       or packed.may_replace(out) failed _
       or io.save_or_print failed _
   }
 
-  if io.is_same_file(labels, out) { fail Refused { message: "--out would overwrite the labels" } }
-  file = packed.encode(keyframes.to_track(rate, read_keyframes(labels, rate)))
+  labels_error = refuse_if_output(labels, out, "labels")
+  starts_error = if starts is some(path) { refuse_if_output(path, out, "starts") } else { none }
+  track = keyframes.to_track(rate, read_keyframes(labels, rate), read_starts(starts, rate))
+
+  // Reported any sooner, a path that can't be looked at would hide the refusals that come first.
+  if (labels_error else starts_error) is some(e) { fail e }
   if not packed.may_replace(out) {
     fail Refused { message: "{out}: won't replace a file that isn't a packed keyframe file" }
   }
 
-  save(out, file)
+  save(out, packed.encode(track))
   0
 }
 
@@ -165,7 +196,8 @@ fn print_moves(packed_file: Path, labels: Path) -> u8 {
 
 fn run(command: Command) -> u8 {
   match command {
-    :pack(labels, options) => pack(labels.path(), options.out.path(), options.rate)
+    :pack(labels, options) =>
+      pack(labels.path(), options.starts?.path(), options.out.path(), options.rate)
     :audit(packed_file, labels) => print_moves(packed_file.path(), labels.path())
   }
 }

@@ -351,6 +351,124 @@ test "both commands agree with a plain model" (rows: Rows, has_mark: Bool) with 
   })
 }
 
+fn pack_with_starts(labels: Str, starts: Str, options: Str = "") -> List<u8> {
+  write_file("labels.txt", labels)
+  write_file("starts.txt", starts)
+  expect run_command("pack labels.txt -o labels.hfk --starts starts.txt {options}")
+    == CommandResult {}
+  read_file_bytes("labels.hfk") else panic("no packed file")
+}
+
+// A file with these labels, one to a line.
+fn file_of(labels: Str) -> Text { "{labels.replace(" ", "\n")}\n" }
+
+test "times are stored from their starts, and keep them when labels are edited" with scenarios {
+  labels = file_of("01:00:01;01 00:10:00;05 01:10:00;05 01:20:00;00")
+    + file_of("01:19:59;29 23:59:59;29 20:00:00;00 01:20:30;07")
+  edited = file_of("01:20:01;01 00:10:00;00 01:10:00;00 01:20:00;00")
+    + file_of("01:20:00;00 00:00:00;00 20:00:00;00 01:20:30;07")
+  starts = "23:00:00;00\n01:20:00;00\n\n01:00:00;00\n22:00:00;00\n01:20:00;00\n"
+  with_tool(() => {
+    _ = pack_with_starts(labels, starts)
+    audited = run_command("audit labels.hfk labels.txt")
+    expect audited.exit_code == 1
+      and audited.stdout.lines() == [
+        "line 2: 00:10:00;05 -> 00:10:00;00 (-5 frames)",
+        "line 3: 01:10:00;05 -> 01:10:00;00 (-5 frames)",
+        "line 5: 01:19:59;29 -> 01:20:00;00 (+1 frame)",
+        "line 6: 23:59:59;29 -> past the end of the day (+1 frame)",
+        "line 7: 20:00:00;00 -> infinity (too late for a 16-bit float)",
+      ]
+
+    write_file("edited.txt", edited)
+    after_edit = run_command("audit labels.hfk edited.txt")
+    expect after_edit.exit_code == 1
+      and after_edit.stdout.lines() == [
+        "line 1: 01:20:01;01 -> 01:00:01;01 (-35964 frames)",
+        "line 6: 00:00:00;00 -> past the end of the day (+2589408 frames)",
+        "line 7: 20:00:00;00 -> infinity (too late for a 16-bit float)",
+      ]
+  })
+}
+
+test "infinity begins 65,520 seconds after the start" with scenarios {
+  with_tool(() => {
+    _ = pack_with_starts(file_of("19:12:00;02 19:12:00;03"), "01:00:00;00")
+    expect packed_bits("labels.hfk") == [0x7BFF, 0x7C00]
+  })
+}
+
+test "starts that no keyframe is measured from leave the file as it is without" with scenarios {
+  starts = each("", "\u{feff} \r\n\n", "00:00:00;00\n", "19:00:00;01\n")
+  with_tool(() => {
+    expect run_command("pack show.txt -o show.hfk") == CommandResult {}
+    expect pack_with_starts(show, starts) == read_file_bytes("show.hfk")
+  })
+}
+
+test "starts are read as labels are, at the same rate" with scenarios {
+  with_tool(() => {
+    _ = pack_with_starts("01:00:01;59", "\u{feff} 01:00:00;59\t\r\n", "--rate 59.94")
+    expect packed_bits("labels.hfk") == [0x3C01]
+
+    write_file("show.txt", "01:01:10;03\n")
+    write_file("starts.txt", "01:00:00;00\n01:01:00;02\n")
+    write_file("notes.txt", "keep me\n")
+    expect run_command("pack show.txt -o notes.txt --rate 59.94 --starts starts.txt")
+      == refusal("starts.txt:2: drop-frame counting skips this label")
+    expect read_file("notes.txt") == "keep me\n"
+  })
+}
+
+// `loop` is a link to itself, so the system can't say whether it's the same as another file.
+table Fault        | arguments: Str                        | message: Str {
+  out_is_both      | "bad -o bad --starts bad"             | "--out would overwrite the labels"
+  out_is_starts    | "bad -o ./worse --starts worse"       | "--out would overwrite the starts"
+  out_is_no_starts | "show.txt -o empty --starts empty"    | "--out would overwrite the starts"
+  looped_labels    | "loop -o notes --starts notes"        | "--out would overwrite the starts"
+  bad_labels       | "bad -o notes --starts worse"         | "bad:1: {skips}"
+  missing_labels   | "x -o notes --starts worse"           | "x: no such file or folder"
+  bad_and_looped   | "bad -o notes --starts loop"          | "bad:1: {skips}"
+  bad_starts       | "show.txt -o notes --starts worse"    | "worse:2: {skips}"
+  bad_starts_only  | "show.txt -o new --starts worse"      | "worse:2: {skips}"
+  missing_starts   | "show.txt -o notes --starts x"        | "x: no such file or folder"
+  looped_out       | "show.txt -o loop --starts worse"     | "worse:2: {skips}"
+  looped_out_only  | "show.txt -o loop --starts empty"     | "loop: {invalid}"
+  other_file       | "show.txt -o notes --starts show.txt" | "notes: {not_replaced}"
+}
+
+const skips = "drop-frame counting skips this label"
+const invalid = "the path or the operation is invalid"
+const not_replaced = "won't replace a file that isn't a packed keyframe file"
+
+test "pack reports the first of its refusals, and changes no file" with scenarios {
+  fault = each(Fault.all)
+  with_tool(() => {
+    write_file("bad", "00:01:00;00\n")
+    write_file("worse", "\n00:01:00;00\n")
+    write_file("notes", "keep me\n")
+    write_file("empty", "")
+    main_host().run_function(() => file_details.make_symlink("loop", "loop"))
+    before = main_host().edit_disk(disk => copy disk.files)
+    expect run_command("pack {fault.arguments}") == refusal(fault.message)
+    expect main_host().edit_disk(disk => copy disk.files) == before
+  })
+}
+
+// The file of starts is empty, so only the check that it's the output protects it.
+test "whichever file operation fails, the starts aren't overwritten" with scenarios {
+  operation = each(0..=25)
+  with_tool(() => {
+    write_file("starts.txt", "")
+    main_host().edit_disk(disk => { disk.failing_calls = [operation] })
+    outcome = run_command("pack show.txt -o starts.txt --starts starts.txt")
+    expect outcome.exit_code == 2 and read_file("starts.txt") == ""
+    if operation == 25 {
+      expect outcome == refusal("--out would overwrite the starts")
+    }
+  })
+}
+
 test "audit lists nothing if either file is at fault" with scenarios {
   with_tool(() => {
     expect run_command("pack show.txt -o show.hfk") == CommandResult {}
@@ -387,15 +505,18 @@ test "a reader that goes away ends the audit with 141" with scenarios {
 }
 
 test "whatever fails, the packed file is the old one or the new one" with scenarios {
+  options = each("", "--starts starts.txt")
   with_tool(() => {
     expect run_command("pack show.txt -o show.hfk --rate 59.94") == CommandResult {}
-    check_all_or_nothing("pack show.txt -o show.hfk")
+    write_file("starts.txt", "01:00:00;00\n")
+    check_all_or_nothing("pack show.txt -o show.hfk {options}")
   })
 }
 
 table Concurrent | arguments: Str {
   pack           | "pack show.txt -o show.hfk"
   pack_fast      | "pack show.txt -o show.hfk --rate 59.94"
+  pack_starts    | "pack show.txt -o show.hfk --starts show.txt"
   audit          | "audit show.hfk show.txt"
 }
 
