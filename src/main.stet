@@ -1,4 +1,4 @@
-// The command line and its two commands.
+// The command line and its three commands.
 
 must only panic explicitly
 
@@ -9,6 +9,7 @@ import ./audit
 import ./keyframes { BadLine, Keyframe }
 import ./packed
 import ./report
+import ./sections
 import ./timecode { Frame, Rate }
 
 // Files are only read by these, so their claims cover every input.
@@ -40,6 +41,7 @@ const exit_trouble: u8 = 2
 type Command =
   | pack(labels: cli.File, PackOptions)        // store the times of a file of labels, one to a line
   | audit(packed: cli.File, labels: cli.File)  // list the keyframes that changed frame
+  | plan(labels: cli.File, PlanOptions)        // print starts from which no keyframe changes frame
 
 Command is cli.Cli
 
@@ -52,6 +54,12 @@ data PackOptions {
 PackOptions is cli.Cli {
   out as "-o --out PACKED", rate as "--rate FPS", starts as "--starts STARTS"
 }
+
+data PlanOptions {
+  rate: Rate = :fps_29_97,  // frames per second: 29.97 or 59.94
+}
+
+PlanOptions is cli.Cli { rate as "--rate FPS" }
 
 // Input that the program won't work on.
 type Refused { message: Text }
@@ -194,11 +202,35 @@ fn print_moves(packed_file: Path, labels: Path) -> u8 {
   if moves.is_empty() { 0 } else { exit_moved }
 }
 
+fn print_plan(labels: Path, rate: Rate) -> u8 {
+  // It changes no file, and prints nothing until all of the labels have been accepted.
+  claim never uses files except [files.read]
+  claim never uses Stdout except [report.print_starts]
+  claim before report.print_starts(_, _) { keyframes.read_file(labels, rate) returned _ }
+
+  // What's printed is the plan for these labels, at this rate.
+  claim if succeeds {
+    result == 0 and any keyframes.read_file(from, at_rate) returned originals {
+      starts = sections.plan(rate, keyframes.frames_of(originals))
+      from == labels and at_rate == rate and io.printed() == report.start_lines(rate, starts)
+    }
+  }
+
+  claim if fails {
+    keyframes.read_file(labels, rate) failed _ or io.with_stdout failed _
+  }
+
+  frames = keyframes.frames_of(read_keyframes(labels, rate))
+  report.print_starts(rate, sections.plan(rate, frames))
+  0
+}
+
 fn run(command: Command) -> u8 {
   match command {
     :pack(labels, options) =>
       pack(labels.path(), options.starts?.path(), options.out.path(), options.rate)
     :audit(packed_file, labels) => print_moves(packed_file.path(), labels.path())
+    :plan(labels, options) => print_plan(labels.path(), options.rate)
   }
 }
 

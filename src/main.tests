@@ -469,6 +469,41 @@ test "whichever file operation fails, the starts aren't overwritten" with scenar
   })
 }
 
+test "plan prints the starts that are needed, earliest first, and changes no file" with scenarios {
+  labels = file_of("19:30:00;00 01:01:11;04 01:00:01;01 01:00:00;00 01:01:11;03")
+    + file_of("00:00:30;00 01:00:01;01 01:00:45;10 19:30:10;03")
+  with_tool(() => {
+    write_file("labels.txt", labels)
+    before = main_host().edit_disk(disk => copy disk.files)
+    expect run_command("plan labels.txt")
+      == CommandResult { stdout: file_of("01:00:01;01 01:01:11;04 19:30:00;00") }
+    expect main_host().edit_disk(disk => copy disk.files) == before
+  })
+}
+
+test "a show that's packed with its plan has no moves" with scenarios {
+  labels = file_of("10:00:40;03 10:00:00;01 10:00:20;59 10:00:40;02")
+    + file_of("10:00:40;01 10:01:00;04 10:02:00;04 10:00:00;01")
+  starts = file_of("10:00:00;01 10:00:40;01")
+  with_tool(() => {
+    _ = pack_with_starts(labels, starts, "--rate 59.94")
+    expect run_command("plan labels.txt --rate 59.94") == CommandResult { stdout: starts }
+    expect run_command("audit labels.hfk labels.txt")
+      == CommandResult { stderr: "0 of 8 keyframes changed frame\n" }
+  })
+}
+
+test "plan prints nothing if no start is needed, or the labels are at fault" with scenarios {
+  with_tool(() => {
+    write_file("labels.txt", each("", "00:00:00;00\n01:00:00;00\n"))
+    expect run_command("plan labels.txt") == CommandResult {}
+
+    write_file("bad.txt", "{show}00:01:00;00\n")
+    expect run_command("plan bad.txt") == refusal("bad.txt:5: {skips}")
+    expect run_command("plan x") == refusal("x: no such file or folder")
+  })
+}
+
 test "audit lists nothing if either file is at fault" with scenarios {
   with_tool(() => {
     expect run_command("pack show.txt -o show.hfk") == CommandResult {}
@@ -495,10 +530,11 @@ test "audit lists nothing if either file is at fault" with scenarios {
   })
 }
 
-test "a reader that goes away ends the audit with 141" with scenarios {
+test "a reader that goes away ends the audit or the plan with 141" with scenarios {
+  arguments = each("audit show.hfk show.txt", "plan show.txt")
   with_tool(() => {
     expect run_command("pack show.txt -o show.hfk") == CommandResult {}
-    process = start_command("audit show.hfk show.txt")
+    process = start_command(arguments)
     process.close_output()
     expect process.wait_for_exit(1m) == 141
   })
@@ -543,7 +579,8 @@ fn set_up(labels: Str) {
 
 // The labels take two reads, and the first ends inside a line.
 test "labels that are rewritten during a command are all old, all new or refused" with scenarios {
-  arguments = each("pack labels.txt -o labels.hfk", "audit labels.hfk labels.txt")
+  arguments =
+    each("pack labels.txt -o labels.hfk", "audit labels.hfk labels.txt", "plan labels.txt")
   old_labels = "00:00:01;00\n".repeat(500)
   new_labels = "00:10:00;00\n".repeat(each(0, 400, 500, 600))
   operation = each(1..=25)

@@ -1,10 +1,11 @@
-// Words and prints an audit's results.
+// Words and prints the results of an audit or a plan.
 
 must only panic explicitly
 
 import io
 import ./audit { Landing, Move }
 import ./keyframes { Keyframe }
+import ./timecode { Frame, Rate }
 
 // A line such as "line 3: 01:00:01;01 -> 01:00:02;00 (+29 frames)".
 pub spec fn line_for(original: Keyframe, landing: Landing) -> [u8] {
@@ -74,6 +75,27 @@ inline fn add_shift(edit out: List<u8>, from: Size, to: Size) {
   out.extend(if shift < 0 { " (-" } else { " (+" })
   out.extend_number(shift.abs(), 10)
   out.extend(if shift.abs() == 1 { " frame)\n" } else { " frames)\n" })
+}
+
+// The label of each start, one to a line.
+pub spec fn start_lines(rate: Rate, starts: [Frame]) -> [u8] {
+  starts.flat_map(start => if start < rate.frames_per_day() {
+    rate.label(start).bytes()[..] + "\n"
+  } else {
+    []
+  })
+}
+
+pub fn print_starts(rate: Rate, starts: [Frame]) {
+  proved require every start in starts { start < rate.frames_per_day() }
+  claim if succeeds { io.printed() == start_lines(rate, starts) }
+
+  io.with_stdout(
+    add => for start in starts {
+      add(rate.label(start).bytes())
+      add("\n")
+    }
+  )
 }
 
 pub fn summary(moved: Size, total: Size) -> Text {

@@ -3,3 +3,31 @@ test "a keyframe belongs to the latest start that's at or before it, or to midni
     == [0, 0, 10, 10, 10, 20, 20]
   expect start_for(7, []) == 0
 }
+
+test "a keyframe that keeps its frame needs no start, however far it is from one" {
+  expect plan(:fps_29_97, [107_892, 30, 1_963_157]).is_empty()
+  expect plan(:fps_29_97, []).is_empty()
+}
+
+test "a keyframe that would move, even to infinity, becomes a start once" {
+  expect plan(:fps_29_97, [2_589_407, 107_893, 107_894, 107_893]) == [107_893, 2_589_407]
+}
+
+// The ticket's rule, with no sorting: the next start is the earliest keyframe that would move.
+fn plain_plan(rate: Rate, frames: [Frame]) -> List<Frame> {
+  var starts = List<Frame>(), current = 0
+  loop {
+    moving = frames.filter(frame => {
+      frame > current and StoredTime.of_frame(rate, frame - current).frame(rate) != frame - current
+    })
+
+    current = moving.min() else return starts
+    starts.push(current)
+  }
+}
+
+// Most keyframes are within a few minutes of each other, where some move and some don't.
+test "the plan agrees with a plain one" (rate: Rate, near: List<u16>, anywhere: List<Frame>) {
+  frames: List<Frame> = near.map(offset => 107_892 + Int(offset) % 8000) + anywhere
+  expect plan(rate, frames) == plain_plan(rate, frames)
+}
