@@ -55,18 +55,32 @@ expect_early_refusal /dev/null "$PROGRAM" pack /dev/stdin -o movie.hfk
 expect_text err '/dev/stdin:1: expected a label'
 expect_early_refusal show.txt "$PROGRAM" audit show.hfk /dev/stdin
 expect_text err '/dev/stdin:3: expected a label'
+expect_early_refusal show.txt "$PROGRAM" pack show.txt -o movie.hfk --starts /dev/stdin
+expect_text err '/dev/stdin:3: expected a label'
+expect_early_refusal show.txt "$PROGRAM" plan /dev/stdin
+expect_text err '/dev/stdin:3: expected a label'
 
-# A link is another name for the labels, so it can't be the output.
+# A plan can be piped in as the starts.
+"$PROGRAM" plan show.txt | expect_exit 0 "$PROGRAM" pack show.txt -o planned.hfk --starts /dev/stdin
+expect_exit 0 "$PROGRAM" audit planned.hfk show.txt
+expect_early_refusal planned.hfk "$PROGRAM" audit /dev/stdin show.txt
+expect_text err "its size doesn't match"
+
+# A link is another name for the labels or the starts, so it can't be the output.
 ln -s show.txt link
 expect_exit 2 "$PROGRAM" pack show.txt -o link
 expect_text err 'would overwrite the labels'
 ln show.txt hard_link
 expect_exit 2 "$PROGRAM" pack show.txt -o hard_link
 expect_text err 'would overwrite the labels'
+expect_exit 2 "$PROGRAM" pack /dev/null -o link --starts hard_link
+expect_text err 'would overwrite the starts'
 
-# Labels that come through a pipe are safe too.
+# Labels and starts that come through a pipe are safe too.
 cp show.txt a.txt
 cat a.txt | expect_not_replaced a.txt
+cat a.txt | expect_exit 2 "$PROGRAM" pack show.txt -o a.txt --starts /dev/stdin
+expect_text err "a.txt: won't replace"
 cmp a.txt show.txt
 
 # A file is judged by what it holds, whatever name or link leads to it.

@@ -72,5 +72,6 @@ def check_day(rate, per_second, dropped):
     assert run.returncode == 1
 
 
-check_day("29.97", 30, 2)
-check_day("59.94", 60, 4)
+if __name__ == "__main__":
+    check_day("29.97", 30, 2)
+    check_day("59.94", 60, 4)
