@@ -4,6 +4,7 @@ must only panic explicitly
 
 import ./keyframes { Keyframe }
 import ./packed { Track }
+import ./sections
 import ./timecode { Label, Rate }
 
 // Where a keyframe is read back. A frame after the day's last has a number, but no label.
@@ -63,5 +64,16 @@ spec fn names_landing(move: Move, track: Track) -> Bool {
     :past_day(frame) =>
       frame >= track.rate.frames_per_day() and frame_now(track, move.position) == frame
     :infinity => frame_now(track, move.position) is none
+  }
+}
+
+// Packing keyframes with the starts that are planned for them moves none of them.
+pub proof fn planned_starts_move_nothing(rate: Rate, originals: [Keyframe]) {
+  require every original in originals { original.label.rate == rate }
+
+  claim if sections.plan(rate, keyframes.frames_of(originals)) returns starts {
+    if keyframes.to_track(rate, originals, starts) returns track {
+      find_moves(originals, track).is_empty()
+    }
   }
 }

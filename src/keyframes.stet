@@ -120,16 +120,28 @@ pub fn read_file(path: Path, rate: Rate) -> List<Keyframe> {
 }
 
 pub fn frames_of(keyframes: [Keyframe]) -> List<Frame> {
+  claim result.size == keyframes.size
+  claim every i, keyframe in keyframes { result[i] == keyframe.label.frame() }
+
   keyframes.map(keyframe => keyframe.label.frame())
 }
 
 // Whether the track has each keyframe's start and its time from there, in order, and no other.
 pub spec fn are_stored_in(keyframes: [Keyframe], starts: [Frame], track: Track) -> Bool {
   track.times.size == keyframes.size and every i, keyframe in keyframes {
-    start = packed.start_in(track.runs, i)
-    sections.belongs_to(keyframe.label.frame(), start, starts)
-      and track.times[i] == StoredTime.of_frame(track.rate, keyframe.label.frame() - start)
+    is_stored_as(keyframe, track.rate, starts, packed.start_in(track.runs, i), track.times[i])
   }
+}
+
+spec fn is_stored_as(
+  keyframe: Keyframe,
+  rate: Rate,
+  starts: [Frame],
+  start: Frame,
+  time: StoredTime,
+) -> Bool {
+  sections.belongs_to(keyframe.label.frame(), start, starts)
+    and time == StoredTime.of_frame(rate, keyframe.label.frame() - start)
 }
 
 // The starts may repeat and come in any order.
@@ -140,9 +152,16 @@ pub fn to_track(rate: Rate, keyframes: [Keyframe], starts: [Frame]) -> Track {
   sorted_starts = starts.sorted()
   var times = List<StoredTime>(), runs = List<Run>()
   for position, keyframe in keyframes {
+    invariant times.size == position and packed.runs_fit(runs, rate, position)
+    invariant every i in 0..position {
+      is_stored_as(keyframes[i], rate, starts, packed.start_in(runs, i), times[i])
+    }
+
     frame = keyframe.label.frame()
     start = sections.start_for(frame, sorted_starts)
+    prove sections.belongs_to(frame, start, starts)
     if start != (runs.last()?.start else 0) { runs.push(Run { first: position, start }) }
+    prove packed.start_in(runs, position) == start
     times.push(StoredTime.of_frame(rate, frame - start))
   }
 

@@ -16,6 +16,7 @@ must only panic explicitly
 
 import crc
 import io
+import system
 import ./stored_time { StoredTime }
 import ./timecode { Frame, Rate }
 
@@ -70,8 +71,8 @@ pub spec fn holds(file: [u8], track: Track) -> Bool {
   runs_at = times_at + 2 * track.times.size
   file.size == runs_at + 12 * track.runs.size + 4
     and has_header(file, track)
-    and (every i, time in track.times { file.load_le16(times_at + 2 * i) == time.bits })
-    and (every i, run in track.runs { has_run(file, runs_at + 12 * i, run) })
+    and has_times(file, times_at, track.times)
+    and has_runs(file, runs_at, track.runs)
     and file.load_le32(file.size - 4) == crc.crc32_of(0, file[..file.size - 4])
 }
 
@@ -87,10 +88,15 @@ spec fn has_header(file: [u8], track: Track) -> Bool {
     }
 }
 
-spec fn has_run(file: [u8], at: Int, run: Run) -> Bool {
-  0 <= at <= file.size - 12
-    and file.load_le64(at) == run.first
-    and file.load_le32(at + 8) == run.start
+spec fn has_times(file: [u8], at: Int, times: [StoredTime]) -> Bool {
+  0 <= at <= file.size - 2 * times.size
+    and every i, time in times { file.load_le16(at + 2 * i) == time.bits }
+}
+
+spec fn has_runs(file: [u8], at: Int, runs: [Run]) -> Bool {
+  0 <= at <= file.size - 12 * runs.size and every i, run in runs {
+    file.load_le64(at + 12 * i) == run.first and file.load_le32(at + 12 * i + 8) == run.start
+  }
 }
 
 pub fn encode(track: Track) -> List<u8> {
@@ -101,14 +107,30 @@ pub fn encode(track: Track) -> List<u8> {
   file.push(u8(track.rate.nominal))
   file.put_le64(u64(track.times.size))
   if not track.runs.is_empty() { file.put_le64(u64(track.runs.size)) }
-  for time in track.times { file.put_le16(time.bits) }
-  for run in track.runs {
+  put_times(edit file, track.times)
+  put_runs(edit file, track.runs)
+  file.put_le32(crc.crc32(0, file))
+  file
+}
+
+fn put_times(edit file: List<u8>, times: [StoredTime]) {
+  claim file.size == old file.size + 2 * times.size and (old file).is_prefix_of(file)
+  claim has_times(file, old file.size, times)
+
+  for time in times { file.put_le16(time.bits) }
+}
+
+fn put_runs(edit file: List<u8>, runs: [Run]) {
+  claim file.size == old file.size + 12 * runs.size and (old file).is_prefix_of(file)
+  claim has_runs(file, old file.size, runs)
+
+  for done, run in runs {
+    invariant file.size == old file.size + 12 * done and (old file).is_prefix_of(file)
+    invariant has_runs(file, old file.size, runs[..done])
+
     file.put_le64(u64(run.first))
     file.put_le32(u32(run.start))
   }
-
-  file.put_le32(crc.crc32(0, file))
-  file
 }
 
 pub fn decode(file: [u8]) -> Track fails Damage {
@@ -124,8 +146,10 @@ pub fn decode(file: [u8]) -> Track fails Damage {
 
   // The counts are first compared with the file's size, so a false one can't fill memory.
   if file.size != expected_size(file, times_at) { fail :wrong_size }
-  runs_at = times_at + 2 * Int(file.load_le64(count_at))
+  count = Size(file.load_le64(count_at))
+  runs_at = times_at + 2 * count
   checksum_at = file.size - checksum_size
+  run_count = (checksum_at - runs_at) / run_size
   if file.load_le32(checksum_at) != crc.crc32(0, file[..checksum_at]) { fail :wrong_checksum }
 
   rate: Rate = match file[rate_at] {
@@ -134,8 +158,8 @@ pub fn decode(file: [u8]) -> Track fails Damage {
     else => fail :unknown_rate
   }
 
-  times = decode_times(file[times_at..runs_at]) else fail :impossible_time
-  runs = decode_runs(file[runs_at..checksum_at]) else fail :impossible_run
+  times = decode_times(file, times_at, count) else fail :impossible_time
+  runs = decode_runs(file, runs_at, run_count) else fail :impossible_run
   if runs.is_empty() != (file[version_at] == 1) { fail :impossible_run }
   if not runs_fit(runs, rate, times.size) { fail :impossible_run }
   Track { rate, times, runs }
@@ -156,17 +180,34 @@ fn expected_size(start: [u8], times_at: Size) -> i128 {
   2 * i128(start.load_le64(count_at)) + run_size * i128(run_count) + times_at + checksum_size
 }
 
-fn decode_times(bytes: [u8]) -> List<StoredTime>? {
+fn decode_times(file: [u8], at: Size, count: Size) -> List<StoredTime>? {
+  require at + 2 * count <= file.size
+  claim if result is some(times) { times.size == count and has_times(file, at, times) }
+  claim every times: List<StoredTime> {
+    if times.size == count and has_times(file, at, times) { result == times }
+  }
+
   var times = List<StoredTime>()
-  for i in 0..bytes.size / 2 { times.push(try StoredTime.from_bits(bytes.load_le16(2 * i))) }
+  for i in 0..count {
+    times.push(try StoredTime.from_bits(file.load_le16(at + 2 * i)))
+  }
+
   times
 }
 
-fn decode_runs(bytes: [u8]) -> List<Run>? {
+fn decode_runs(file: [u8], at: Size, count: Size) -> List<Run>? {
+  require at + run_size * count <= file.size
+  claim if result is some(runs) { runs.size == count and has_runs(file, at, runs) }
+  claim every runs: List<Run> {
+    if runs.size == count and has_runs(file, at, runs) { result == runs }
+  }
+
   var runs = List<Run>()
-  for i in 0..bytes.size / run_size {
-    first = try Size.of(bytes.load_le64(run_size * i))
-    start = try Frame.of(bytes.load_le32(run_size * i + 8))
+  for i in 0..count {
+    invariant runs.size == i and has_runs(file, at, runs)
+
+    first = try Size.of(file.load_le64(at + run_size * i))
+    start = try Frame.of(file.load_le32(at + run_size * i + 8))
     runs.push(Run { first, start })
   }
 
@@ -195,7 +236,20 @@ pub fn read_file(path: Path) -> Track {
 
   var input = io.reader(path), size = 0
   while could_start_file(input.buffered()) and input.fill(size + 1) > size {
+    invariant input.name == path.display() and input.end == system.no_limit
+    invariant input.position() == 0 and size <= input.buffered().size
+    invariant every contents: List<u8> {
+      if io.holds(path.display(), contents) { input.buffered().is_prefix_of(contents) }
+    }
+
     size = input.buffered().size
+  }
+
+  // If the file is a good one, all of it has been read.
+  prove every contents: List<u8>, track: Track {
+    if io.holds(path.display(), contents) and holds(contents, track) {
+      input.buffered() == contents
+    }
   }
 
   decode(input.buffered())
@@ -203,6 +257,10 @@ pub fn read_file(path: Path) -> Track {
 
 // If this is false, `decode` refuses these bytes just as it would with any more after them.
 fn could_start_file(start: [u8]) -> Bool {
+  claim every file: List<u8>, track: Track {
+    if holds(file, track) and start.is_prefix_of(file) { result }
+  }
+
   if start.size < min_file_size { return true }
   start.starts_with(magic)
     and header_size(start[version_at]) is some(times_at)

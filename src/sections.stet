@@ -25,24 +25,36 @@ pub fn keeps_frame(rate: Rate, offset: Frame) -> Bool {
   StoredTime.of_frame(rate, offset).frame(rate) == offset
 }
 
+// The prover can't follow a rounding, so the build works this out.
+const zero_is_kept: Bool = keeps_frame(:fps_29_97, 0) and keeps_frame(:fps_59_94, 0)
+
+proof fn start_keeps_its_frame(rate: Rate) {
+  claim keeps_frame(rate, 0)
+
+  // This brings in what the build found.
+  prove zero_is_kept
+  prove keeps_frame(:fps_29_97, 0) and keeps_frame(:fps_59_94, 0)
+}
+
 // Returns starts from which every one of these frames is kept. There may be fewer that would do.
 pub fn plan(rate: Rate, frames: [Frame]) -> List<Frame> {
   // No keyframe moves.
-  claim every frame in frames {
-    every start: Frame {
-      if belongs_to(frame, start, result) { keeps_frame(rate, frame - start) }
-    }
-  }
+  claim every frame in frames { is_kept(rate, frame, result) }
 
   // Each start is a keyframe that would have moved from the start before it.
   claim every start in result { frames.has(start) }
-  claim every i, start in result {
-    previous = if i == 0 { 0 } else { result[i - 1] }
-    previous < start and not keeps_frame(rate, start - previous)
-  }
+  claim are_needed(rate, result)
 
   var starts = List<Frame>(), current: Frame = 0
-  for frame in frames.sorted() {
+  in_order = frames.sorted()
+  proof start_keeps_its_frame(rate)
+  for done, frame in in_order {
+    invariant current == (starts.last() else 0)
+    invariant every start in starts { start <= current }
+    invariant every i in done..in_order.size { current <= in_order[i] }
+    invariant are_needed(rate, starts)
+    invariant every i in 0..done { is_kept(rate, in_order[i], starts) }
+
     if not keeps_frame(rate, frame - current) {
       starts.push(frame)
       current = frame
@@ -50,4 +62,19 @@ pub fn plan(rate: Rate, frames: [Frame]) -> List<Frame> {
   }
 
   starts
+}
+
+// Whether a keyframe is read back on its own frame when it's packed with these starts.
+pub spec fn is_kept(rate: Rate, frame: Frame, starts: [Frame]) -> Bool {
+  every start: Frame {
+    if belongs_to(frame, start, starts) { keeps_frame(rate, frame - start) }
+  }
+}
+
+// Whether each start is later than the one before it, and would move if it were stored from there.
+spec fn are_needed(rate: Rate, starts: [Frame]) -> Bool {
+  every i, start in starts {
+    previous = if i == 0 { 0 } else { starts[i - 1] }
+    previous < start and not keeps_frame(rate, start - previous)
+  }
 }
