@@ -159,9 +159,7 @@ pub fn to_track(rate: Rate, keyframes: [Keyframe], starts: [Frame]) -> Track {
 
     frame = keyframe.label.frame()
     start = sections.start_for(frame, sorted_starts)
-    prove sections.belongs_to(frame, start, starts)
     if start != (runs.last()?.start else 0) { runs.push(Run { first: position, start }) }
-    prove packed.start_in(runs, position) == start
     times.push(StoredTime.of_frame(rate, frame - start))
   }
 

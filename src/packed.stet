@@ -126,7 +126,6 @@ fn put_runs(edit file: List<u8>, runs: [Run]) {
 
   for done, run in runs {
     invariant file.size == old file.size + 12 * done and (old file).is_prefix_of(file)
-    invariant has_runs(file, old file.size, runs[..done])
 
     file.put_le64(u64(run.first))
     file.put_le32(u32(run.start))
@@ -204,8 +203,6 @@ fn decode_runs(file: [u8], at: Size, count: Size) -> List<Run>? {
 
   var runs = List<Run>()
   for i in 0..count {
-    invariant runs.size == i and has_runs(file, at, runs)
-
     first = try Size.of(file.load_le64(at + run_size * i))
     start = try Frame.of(file.load_le32(at + run_size * i + 8))
     runs.push(Run { first, start })

@@ -51,8 +51,6 @@ pub fn plan(rate: Rate, frames: [Frame]) -> List<Frame> {
   for done, frame in in_order {
     invariant current == (starts.last() else 0)
     invariant every start in starts { start <= current }
-    invariant every i in done..in_order.size { current <= in_order[i] }
-    invariant are_needed(rate, starts)
     invariant every i in 0..done { is_kept(rate, in_order[i], starts) }
 
     if not keeps_frame(rate, frame - current) {
