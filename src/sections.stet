@@ -73,6 +73,7 @@ pub spec fn is_kept(rate: Rate, frame: Frame, starts: [Frame]) -> Bool {
 spec fn are_needed(rate: Rate, starts: [Frame]) -> Bool {
   every i, start in starts {
     previous = if i == 0 { 0 } else { starts[i - 1] }
-    previous < start and not keeps_frame(rate, start - previous)
+    offset = start - previous
+    offset > 0 and StoredTime.of_frame(rate, offset).frame(rate) != offset
   }
 }
