@@ -1,28 +1,42 @@
 # keyaudit
 
-Packs keyframe times into 16-bit floats, and lists exactly which drop-frame labels change frame when they're read back. A 16-bit float keeps every frame for the first 64 seconds at 29.97 fps, and the first 32 at 59.94. An hour in, it has just one value for every two seconds.
+Packs keyframe times into 16-bit floats, and lists exactly which drop-frame labels change frame when they're read back. A 16-bit float keeps every frame for the first 64 seconds at 29.97 fps, and the first 32 at 59.94. An hour in, it has just one value for every two seconds. So a show can be cut into sections, each with its times measured from its own start, and the tool can find the cuts.
 
 ## Use
 
 Build it with `stet build`, which writes tmp/main. Give it a text file with one `HH:MM:SS;FF` label on each line:
 
-    $ printf '%s\n' '00:00:01;00' '00:10:00;05' '01:00:01;01' '19:00:00;00' > tmp/show.txt
+    $ printf '%s\n' '01:00:01;01' '01:00:45;10' '01:10:00;05' '19:00:00;00' > tmp/show.txt
     $ tmp/main pack tmp/show.txt -o tmp/show.hfk
     $ tmp/main audit tmp/show.hfk tmp/show.txt
-    line 2: 00:10:00;05 -> 00:10:00;00 (-5 frames)
-    line 3: 01:00:01;01 -> 01:00:02;00 (+29 frames)
+    line 1: 01:00:01;01 -> 01:00:02;00 (+29 frames)
+    line 2: 01:00:45;10 -> 01:00:45;29 (+19 frames)
+    line 3: 01:10:00;05 -> 01:10:00;00 (-5 frames)
     line 4: 19:00:00;00 -> infinity (too late for a 16-bit float)
-    3 of 4 keyframes changed frame
+    4 of 4 keyframes changed frame
 
-- The rate is 29.97 unless you give `pack` the option `--rate 59.94`. `audit` reads it from the packed file.
-- A time that's read back is on the frame whose start is nearest, or the later one in a tie. A player that rounds down will see other frames: at 29.97 it would move 964 of the first 1,919, where this tool lists none.
-- From about 18 h 12 min on, a time overflows to infinity, which is on no frame.
+Those times were measured from midnight. To keep every frame, plan starts and pack with them:
+
+    $ tmp/main plan tmp/show.txt > tmp/starts.txt
+    $ cat tmp/starts.txt
+    01:00:01;01
+    01:10:00;05
+    19:00:00;00
+    $ tmp/main pack tmp/show.txt -o tmp/show.hfk --starts tmp/starts.txt
+    $ tmp/main audit tmp/show.hfk tmp/show.txt
+    0 of 4 keyframes changed frame
+
+- The rate is 29.97 unless you give `plan` and `pack` the option `--rate 59.94`. `audit` reads the rate and the starts from the packed file.
+- `plan` takes the keyframes in time order, and makes a start of each that would move if it were measured from the start before. **This needn't give the fewest starts.**
+- You can also write the starts yourself, as labels in any order. A keyframe is measured from the latest start that's at or before it, or from `00:00:00;00` if there's none. It keeps that start until you pack again, even if you edit its label into another section.
+- A time is read back on its start's frame plus the nearest whole number of frames, the later in a tie. A player that rounds down will see other frames: at 29.97 it would move 964 of the first 1,919, where this tool lists none.
+- From about 18 h 12 min after its start, a time overflows to infinity, which is on no frame. One that lands after the day's last frame is listed as `past the end of the day`, with its shift.
 - A label that drop-frame counting skips, such as `00:01:00;00`, is rejected, with its line number.
 - If the output is an ordinary file that exists, by whatever name or link, `pack` replaces it only if it's empty or starts with `HFKF`, as a packed file does. Any other is refused and left as it was, and so is one whose start can't be read. No option forces it, so delete the file yourself. A pipe or a device is written without this check.
 - That check has two limits. A file is judged by its first four bytes alone, so a damaged packed file is replaced, and so is any other file that starts with `HFKF`. And a file that another program writes between the check and the save isn't seen.
-- `audit` exits with 0 if no keyframe moved, and 1 if any did. Both commands exit with 2 for bad input or a file that can't be read, written or replaced, and with 141 if the reader of standard output goes away. The closing count goes to standard error.
+- `audit` exits with 0 if no keyframe moved, and 1 if any did. `plan` exits with 0, even if it has no start to print. Every command exits with 2 for bad input or a file that can't be read, written or replaced, and with 141 if the reader of standard output goes away. `audit`'s closing count goes to standard error.
 
-The packed format is described at the top of src/packed.stet. Every label of a day at 59.94, which is 5.2 million keyframes, packs in about 0.3 s, and audits in about 0.5 s and 180 MB.
+The packed format is described at the top of src/packed.stet. Every label of a day at 59.94, which is 5.2 million keyframes, packs in about 0.3 s, and audits in about 0.5 s and 190 MB. Shuffled, it's planned in about 0.4 s, and with every label as a start it packs in about 1.5 s and 260 MB. Keyframes that aren't in time order can take up to 14 bytes each, since a start is stored wherever the section changes.
 
 ## What's proved
 
@@ -34,20 +48,25 @@ Labels:
 - However long a line is, only a label's worth of it is kept, beside the buffer for one read.
 
 The packed file:
-- Decoding gives back just the rate and times that were encoded. The decoder accepts only a file with the right header, size and checksum, and no file can crash it.
+- Decoding gives back just the rate, times and starts that were encoded. The decoder accepts only a file with the right header, size and checksum, and no file can crash it.
 - A good file is refused once any one byte is changed, or it's cut short or added to. Wider damage could happen to keep the same CRC-32.
 - Reading stops once a file turns out to have no header, or to be longer than its header says. If the file can be read and doesn't change meanwhile, it's accepted if and only if the whole of it is good.
 
 `audit`:
-- When it succeeds, its output is one line for each keyframe whose time in the packed file is on a different frame from its label in the file of labels, in order, and nothing else. Each has the line number, the label as it was written, the label of the frame that it's now on, and the shift. Its result is 0 if there are none, and otherwise 1.
+- When it succeeds, its output is one line for each keyframe whose start and time in the packed file put it on a different frame from its label in the file of labels, in order, and nothing else. Each has the line number, the label as it was written, and where it is now: a label and the shift, past the end of the day and the shift, or infinity. Its result is 0 if there are none, and otherwise 1.
 - A time in seconds is given the nearest frame, or the later one in a tie, and only infinity is on no frame. Turning a 16-bit float's bits into seconds is only tested.
 - It prints nothing on standard output until it has accepted both files, and it changes no file. It fails only for damage, a bad line, counts that differ, labels that changed while they were read, or a failed read or write.
 
 `pack`:
-- The bytes that it hands over to be saved are a packed file with the chosen rate and each label's time, in order. Rounding a time to a 16-bit float, and writing those bytes out, are only tested.
-- It saves only to its output, and only after it has read the labels without error and checked that the output is a different file. It succeeds only if that save did. Nothing else in the program can change a file.
+- The bytes that it hands over to be saved are a packed file with the chosen rate and, for each label in order, the latest start that's at or before it and its time from there. Rounding a time to a 16-bit float, and writing those bytes out, are only tested.
+- It saves only to its output, and only after it has read the labels and any starts without error, and checked that the output is neither of those files. It succeeds only if that save did. Nothing else in the program can change a file.
 - It saves only if it has read `HFKF` at the start of the output, or the system has said that the output is missing, empty or not an ordinary file. That check opens only what it has seen to be an ordinary file, and asks for just its first four bytes.
-- It fails only if the output is the file of labels or fails that check, the labels are refused, or a file can't be read or written. These two rules suppose that the output doesn't change meanwhile.
+- It fails only if the output is the file of labels or of starts or fails that check, the labels or the starts are refused, or a file can't be read or written. These two rules suppose that the output doesn't change meanwhile.
+
+`plan`:
+- Packing keyframes with the starts that are planned for them, at the same rate, gives times in which an audit finds no move. Carrying the starts from `plan`'s output to `pack --starts` is only tested.
+- When it succeeds, its output is the label of each planned start, earliest first, and nothing else. Each start is a keyframe that would have moved from the start before it, or from midnight for the first.
+- It prints nothing on standard output until it has accepted the labels, and it changes no file. It fails only if the labels are refused or can't be read, or its output can't be written.
 
 ## What's only tested
 
@@ -56,8 +75,9 @@ The packed file:
 - Labels that are rewritten during a command are taken as all old or all new, or are refused. A change is seen by the file's size and time, so one that keeps both is missed.
 - A huge line that's no label is refused without being read to its end (test/run.sh).
 - The messages on standard error are right, including the closing count and which of `pack`'s refusals comes first.
-- Both commands agree with a plain model on generated files, including labels that were edited after packing.
-- The built program's packed file and report match a plain Python version's byte for byte, on every label of a day at both rates (test/whole_day.py).
-- A link to the labels counts as the same file, and labels may come from a pipe (test/run.sh).
+- With no starts, the packed file is byte for byte what it was before there were starts. With starts, keyframes in time order take at most 2 bytes each, with 16 for each start and 48 besides.
+- `pack` and `audit` agree with a plain model on generated files without starts, including labels that were edited after packing. `plan` agrees with one on generated keyframes.
+- The built program's packed file and report match a plain Python version's byte for byte, on every label of a day at both rates (test/whole_day.py). So does its plan for such a day, in order or shuffled, and its report on a shuffled sample of a day that's packed with starts (test/whole_day_starts.py).
+- A link to the labels or the starts counts as the same file, and either may come from a pipe (test/run.sh).
 - An output is judged by the file that a link or /dev/stdout leads to, a huge one is refused at once, and a pipe or a device is still written (test/run.sh).
 - A kill, a power loss or a failing disk during `pack` leaves the old packed file or the new one.
