@@ -1,7 +1,7 @@
 # Notes
 
 ## Open questions
-None.
+- Which start should `plan --whole-seconds` give a keyframe such as 01:01:00;15? The ticket says 01:01:00;00, but drop-frame counting skips that label, so `pack` would reject it (rules 3 and 11). It gives the whole second before, 01:00:59;00, which is still round. The other choice is the minute's first label, 01:01:00;02 (;04 at 59.94), which is nearer but isn't round.
 
 ## Rules that must always hold
 1. Whatever the starts, a keyframe is listed if and only if it's read back on a different frame from its original label.
@@ -14,7 +14,8 @@ None.
 8. Every line that isn't blank becomes exactly one keyframe, or stops the command.
 9. A file that's plainly wrong is refused without the rest of it being read, however large it is.
 10. Packing over an earlier packed file still works, and never leaves half a file.
-11. Packing my labels with the starts that `plan` gives for them, at the same rate, moves no keyframe.
+11. Packing my labels with the starts that `plan` gives for them, at the same rate, moves no keyframe, with or without `--whole-seconds`.
+12. Planned starts come earliest first, none comes twice, and none is later than the keyframe that needed it.
 
 ## Other rules
 - A keyframe belongs to the latest start that's at or before it, or to 00:00:00;00 if there's none. Its time is the real time from that start's frame to its own.
@@ -23,7 +24,8 @@ None.
 - A file of starts is read by the same rules as a file of labels, and at the same rate. A repeat counts once, and a section may have no keyframes.
 - The packed file has only the starts that keyframes belong to. If they all belong to 00:00:00;00, it's byte for byte the file that's packed with no starts.
 - If the keyframes are in time order, the packed file takes at most 2 bytes for each, 16 for each start and 48 besides.
-- `plan` takes the keyframes in time order, from a start at 00:00:00;00. One that wouldn't keep its frame from the current start is printed, and becomes the current start. No other is, however far it is from its start.
+- `plan` takes the keyframes in time order, from a start at 00:00:00;00. One that wouldn't keep its frame from the current start needs a new start, which is printed and becomes the current start. No other does, however far it is from its start.
+- That new start is the keyframe itself, or with `--whole-seconds` the latest label at or before it whose frames are 00. Later keyframes are judged from the start, even if there's no keyframe on it.
 - Both drop-frame rates work, 29.97 and 59.94, and 29.97 is the default.
 - A label is exactly `HH:MM:SS;FF`, with hours up to 23. One with a colon before its frames is non-drop timecode, and is rejected.
 - Blank lines, any number of spaces, tabs, CRs and form feeds around a label, and a byte-order mark at the start of the file are ignored. Anything else on a line is rejected, even a second label or a comment. Blank lines still count in line numbers.
