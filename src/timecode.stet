@@ -150,6 +150,29 @@ pub fn Label.frame(self) -> Frame {
   (60 * minutes + Int(@seconds)) * @rate.nominal + Int(@frames) - skipped
 }
 
+// Returns the latest label, at or before this one, whose frames are 00.
+pub fn Label.whole_second(self) -> Label {
+  claim result.rate == @rate and result.frames == 0
+  claim 0 <= @frame() - result.frame() < 2 * @rate.nominal
+
+  // Only the frames change, unless that would give a label that's skipped.
+  claim if is_counted(@rate, @hours, @minutes, @seconds, 0) {
+    result.hours == @hours and result.minutes == @minutes and result.seconds == @seconds
+  }
+
+  claim every other: Label {
+    if other.rate == @rate and other.frames == 0 and other.frame() <= @frame() {
+      other.frame() <= result.frame()
+    }
+  }
+
+  if @seconds == 0 and @minutes % 10 != 0 {
+    Label { ..self, minutes: @minutes - 1, seconds: 59, frames: 0 }
+  } else {
+    Label { ..self, frames: 0 }
+  }
+}
+
 pub fn Rate.label(self, frame: Frame) -> Label {
   require frame < @frames_per_day()
   claim result.rate == self and result.frame() == frame

@@ -57,3 +57,18 @@ test "every label of a day matches a plain count" {
 
   expect count == rate.frames_per_day()
 }
+
+test "a label's whole second is never later, and never one that's skipped" {
+  rate = each(Rate.all)
+  (text, rounded) = each(
+    ("01:01:11;04", "01:01:11;00"),
+    ("01:01:11;29", "01:01:11;00"),
+    ("01:01:11;00", "01:01:11;00"),
+    ("01:10:00;05", "01:10:00;00"),
+    ("00:00:00;29", "00:00:00;00"),
+    ("01:01:00;04", "01:00:59;00"),
+    ("23:59:00;29", "23:58:59;00"),
+  )
+
+  expect Label.parse(rate, text).whole_second() == Label.parse(rate, rounded)
+}
