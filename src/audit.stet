@@ -68,10 +68,10 @@ spec fn names_landing(move: Move, track: Track) -> Bool {
 }
 
 // Packing keyframes with the starts that are planned for them moves none of them.
-pub proof fn planned_starts_move_nothing(rate: Rate, originals: [Keyframe]) {
+pub proof fn planned_starts_move_nothing(rate: Rate, originals: [Keyframe], whole_seconds: Bool) {
   require every original in originals { original.label.rate == rate }
 
-  claim if sections.plan(rate, keyframes.frames_of(originals)) returns starts {
+  claim if sections.plan(rate, keyframes.frames_of(originals), whole_seconds) returns starts {
     if keyframes.to_track(rate, originals, starts) returns track {
       find_moves(originals, track).is_empty()
     }

@@ -57,6 +57,7 @@ PackOptions is cli.Cli {
 
 data PlanOptions {
   rate: Rate = :fps_29_97,  // frames per second: 29.97 or 59.94
+  whole_seconds: Bool,      // round each start down to a label that ends in ;00
 }
 
 PlanOptions is cli.Cli { rate as "--rate FPS" }
@@ -202,7 +203,7 @@ fn print_moves(packed_file: Path, labels: Path) -> u8 {
   if moves.is_empty() { 0 } else { exit_moved }
 }
 
-fn print_plan(labels: Path, rate: Rate) -> u8 {
+fn print_plan(labels: Path, rate: Rate, whole_seconds: Bool) -> u8 {
   // It changes no file, and prints nothing until all of the labels have been accepted.
   claim never uses files except [files.read]
   claim never uses Stdout except [report.print_starts]
@@ -211,7 +212,7 @@ fn print_plan(labels: Path, rate: Rate) -> u8 {
   // What's printed is the plan for these labels, at this rate.
   claim if succeeds {
     result == 0 and any keyframes.read_file(from, at_rate) returned originals {
-      starts = sections.plan(rate, keyframes.frames_of(originals))
+      starts = sections.plan(rate, keyframes.frames_of(originals), whole_seconds)
       from == labels and at_rate == rate and io.printed() == report.start_lines(rate, starts)
     }
   }
@@ -221,7 +222,7 @@ fn print_plan(labels: Path, rate: Rate) -> u8 {
   }
 
   frames = keyframes.frames_of(read_keyframes(labels, rate))
-  report.print_starts(rate, sections.plan(rate, frames))
+  report.print_starts(rate, sections.plan(rate, frames, whole_seconds))
   0
 }
 
@@ -230,7 +231,7 @@ fn run(command: Command) -> u8 {
     :pack(labels, options) =>
       pack(labels.path(), options.starts?.path(), options.out.path(), options.rate)
     :audit(packed_file, labels) => print_moves(packed_file.path(), labels.path())
-    :plan(labels, options) => print_plan(labels.path(), options.rate)
+    :plan(labels, options) => print_plan(labels.path(), options.rate, options.whole_seconds)
   }
 }
 

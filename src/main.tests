@@ -504,6 +504,84 @@ test "plan prints nothing if no start is needed, or the labels are at fault" wit
   })
 }
 
+// Checks the plan on whole seconds, and that no keyframe moves when it's packed with that plan.
+fn expect_round_plan(labels: Str, starts: Str, options: Str = "") {
+  write_file("labels.txt", labels)
+  expect run_command("plan --whole-seconds labels.txt {options}")
+    == CommandResult { stdout: starts }
+  _ = pack_with_starts(labels, starts, options)
+  audited = run_command("audit labels.hfk labels.txt")
+  expect audited.exit_code == 0 and audited.stdout == ""
+}
+
+test "--whole-seconds rounds each start down, and no keyframe moves" with scenarios {
+  labels = file_of("19:30:07;29 01:01:11;04 01:00:01;01 01:00:00;00 01:01:11;03")
+    + file_of("00:00:30;00 01:00:01;01 01:00:45;10 01:10:00;05 01:25:13;00")
+  starts = file_of("01:00:01;00 01:01:11;00 01:10:00;00 01:25:13;00 19:30:07;00")
+  with_tool(() => {
+    expect_round_plan(labels, starts)
+    expect run_command("plan labels.txt --whole-seconds") == CommandResult { stdout: starts }
+    expect run_command("plan labels.txt") == CommandResult {
+      stdout: file_of("01:00:01;01 01:01:11;04 01:10:00;05 01:25:13;00 19:30:07;29"),
+    }
+
+    expect_round_plan(
+      file_of("10:00:42;01 23:59:59;59 10:00:10;59"),
+      file_of("10:00:10;00 10:00:42;00 23:59:59;00"),
+      "--rate 59.94",
+    )
+  })
+}
+
+test "later keyframes are judged from the whole second, and may need no start" with scenarios {
+  with_tool(() => {
+    expect_round_plan(file_of("01:00:10;29 01:01:15;00"), file_of("01:00:10;00"))
+    expect_round_plan(file_of("00:00:30;17 01:00:00;00 00:00:00;00"), "")
+    expect_round_plan("", "")
+  })
+}
+
+test "a whole second that drop-frame counting skips gives way to the one before" with scenarios {
+  with_tool(() => {
+    expect_round_plan(
+      file_of("01:01:00;02 02:09:00;29 03:01:01;01 04:10:00;05 23:59:00;15"),
+      file_of("01:00:59;00 02:08:59;00 03:01:01;00 04:10:00;00 23:58:59;00"),
+    )
+
+    expect_round_plan(
+      file_of("01:01:00;04 02:09:00;59"),
+      file_of("01:00:59;00 02:08:59;00"),
+      "--rate 59.94",
+    )
+  })
+}
+
+test "--whole-seconds prints nothing if the labels are at fault" with scenarios {
+  with_tool(() => {
+    write_file("show.txt", file_of("01:00:01;01 01:00:05;30"))
+    expect run_command("plan show.txt --whole-seconds")
+      == refusal("show.txt:2: the hours, minutes, seconds or frames are out of range")
+  })
+}
+
+test "only plan has --whole-seconds, which takes no value" with scenarios {
+  arguments = each("pack show.txt -o new.hfk", "audit show.hfk show.txt")
+  with_tool(() => {
+    expect run_command("pack show.txt -o show.hfk") == CommandResult {}
+    unknown = run_command("{arguments} --unknown")
+    expect run_command("{arguments} --whole-seconds") == CommandResult {
+      exit_code: 2,
+      stderr: unknown.stderr.replace("--unknown", "--whole-seconds"),
+    }
+
+    expect read_file_bytes("new.hfk") is none
+
+    with_value = run_command("plan show.txt --whole-seconds=true")
+    expect with_value.exit_code == 2 and with_value.stdout == ""
+    expect run_command("plan --help").stdout.contains("--whole-seconds")
+  })
+}
+
 test "audit lists nothing if either file is at fault" with scenarios {
   with_tool(() => {
     expect run_command("pack show.txt -o show.hfk") == CommandResult {}

@@ -37,13 +37,19 @@ proof fn start_keeps_its_frame(rate: Rate) {
 }
 
 // Returns starts from which every one of these frames is kept. There may be fewer that would do.
-pub fn plan(rate: Rate, frames: [Frame]) -> List<Frame> {
+pub fn plan(rate: Rate, frames: [Frame], whole_seconds: Bool = false) -> List<Frame> {
+  proved require if whole_seconds {
+    every frame in frames { frame < rate.frames_per_day() }
+  }
+
   // No keyframe moves.
   claim every frame in frames { is_kept(rate, frame, result) }
 
-  // Each start is a keyframe that would have moved from the start before it.
-  claim every start in result { frames.has(start) }
-  claim are_needed(rate, result)
+  // Starts come earliest first, and each is there for a keyframe that would have moved without it.
+  claim every i, start in result {
+    previous = if i == 0 { 0 } else { result[i - 1] }
+    any frame in frames { needs(rate, frame, previous, start, whole_seconds) }
+  }
 
   var starts = List<Frame>(), current: Frame = 0
   in_order = frames.sorted()
@@ -54,8 +60,8 @@ pub fn plan(rate: Rate, frames: [Frame]) -> List<Frame> {
     invariant every i in 0..done { is_kept(rate, in_order[i], starts) }
 
     if not keeps_frame(rate, frame - current) {
-      starts.push(frame)
-      current = frame
+      current = if whole_seconds { rate.label(frame).whole_second().frame() } else { frame }
+      starts.push(current)
     }
   }
 
@@ -69,11 +75,20 @@ pub spec fn is_kept(rate: Rate, frame: Frame, starts: [Frame]) -> Bool {
   }
 }
 
-// Whether each start is later than the one before it, and would move if it were stored from there.
-spec fn are_needed(rate: Rate, starts: [Frame]) -> Bool {
-  every i, start in starts {
-    previous = if i == 0 { 0 } else { starts[i - 1] }
-    offset = start - previous
-    offset > 0 and StoredTime.of_frame(rate, offset).frame(rate) != offset
-  }
+// Whether a keyframe would move if it were stored from `previous`, and `start` is the one for it.
+spec fn needs(
+  rate: Rate,
+  frame: Frame,
+  previous: Frame,
+  start: Frame,
+  whole_seconds: Bool,
+) -> Bool {
+  offset = frame - previous
+  previous < start <= frame
+    and StoredTime.of_frame(rate, offset).frame(rate) != offset
+    and if whole_seconds {
+      frame < rate.frames_per_day() and start == rate.label(frame).whole_second().frame()
+    } else {
+      start == frame
+    }
 }

@@ -31,3 +31,31 @@ test "the plan agrees with a plain one" (rate: Rate, near: List<u16>, anywhere: 
   frames: List<Frame> = near.map(offset => 107_892 + Int(offset) % 8000) + anywhere
   expect plan(rate, frames) == plain_plan(rate, frames)
 }
+
+// The same on whole seconds: step back from that keyframe, a frame at a time, to a label with ;00.
+fn plain_round_plan(rate: Rate, frames: [Frame]) -> List<Frame> {
+  var starts = List<Frame>(), current = 0
+  loop {
+    moving = frames.filter(frame => {
+      frame > current and StoredTime.of_frame(rate, frame - current).frame(rate) != frame - current
+    })
+
+    current = moving.min() else return starts
+    while rate.label(current).frames != 0 { current -= 1 }
+    starts.push(current)
+  }
+}
+
+// Some keyframes are within a few seconds of the top of a minute, where labels are skipped.
+test "the plan on whole seconds agrees with a plain one" (
+  rate: Rate,
+  near: List<u16>,
+  on_minutes: List<(u8, u8)>,
+  anywhere: List<Frame>,
+) {
+  minute = rate.frames_per_day() / (24 * 60)
+  frames: List<Frame> = near.map(offset => 107_892 + Int(offset) % 8000)
+    + on_minutes.map(((minutes, offset)) => (Int(minutes) + 1) * minute + Int(offset) - 60)
+    + anywhere.map(frame => frame % rate.frames_per_day())
+  expect plan(rate, frames, whole_seconds: true) == plain_round_plan(rate, frames)
+}
