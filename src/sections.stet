@@ -25,15 +25,25 @@ pub fn keeps_frame(rate: Rate, offset: Frame) -> Bool {
   StoredTime.of_frame(rate, offset).frame(rate) == offset
 }
 
-// The prover can't follow a rounding, so the build works this out.
-const zero_is_kept: Bool = keeps_frame(:fps_29_97, 0) and keeps_frame(:fps_59_94, 0)
+// A planned start is less than two seconds before the keyframe that needed it, at either rate.
+const max_lead = 120
 
-proof fn start_keeps_its_frame(rate: Rate) {
-  claim keeps_frame(rate, 0)
+const leads: List<Frame> = List.filled_by(max_lead, lead => lead)
+
+fn is_kept_at_both_rates(offset: Frame) -> Bool {
+  keeps_frame(:fps_29_97, offset) and keeps_frame(:fps_59_94, offset)
+}
+
+// The prover can't follow a rounding, so the build works this out.
+const kept_leads = leads.filter(is_kept_at_both_rates)
+
+proof fn no_move_near_start(rate: Rate) {
+  claim every offset in 0..max_lead { keeps_frame(rate, offset) }
 
   // This brings in what the build found.
-  prove zero_is_kept
-  prove keeps_frame(:fps_29_97, 0) and keeps_frame(:fps_59_94, 0)
+  prove every offset in 0..max_lead { kept_leads.has(offset) }
+  prove kept_leads == leads.filter(is_kept_at_both_rates)
+  prove every offset in kept_leads { is_kept_at_both_rates(offset) }
 }
 
 // Returns starts from which every one of these frames is kept. There may be fewer that would do.
@@ -53,7 +63,7 @@ pub fn plan(rate: Rate, frames: [Frame], whole_seconds: Bool = false) -> List<Fr
 
   var starts = List<Frame>(), current: Frame = 0
   in_order = frames.sorted()
-  proof start_keeps_its_frame(rate)
+  proof no_move_near_start(rate)
   for done, frame in in_order {
     invariant current == (starts.last() else 0)
     invariant every start in starts { start <= current }
