@@ -93,5 +93,6 @@ def check_day(rate, per_second, dropped):
     check_report(rate, per_second, labels)
 
 
-check_day("29.97", 30, 2)
-check_day("59.94", 60, 4)
+if __name__ == "__main__":
+    check_day("29.97", 30, 2)
+    check_day("59.94", 60, 4)
