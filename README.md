@@ -26,8 +26,16 @@ Those times were measured from midnight. To keep every frame, plan starts and pa
     $ tmp/main audit tmp/show.hfk tmp/show.txt
     0 of 4 keyframes changed frame
 
+For round starts, which are easier to type, add `--whole-seconds`:
+
+    $ tmp/main plan tmp/show.txt --whole-seconds
+    01:00:01;00
+    01:10:00;00
+    19:00:00;00
+
 - The rate is 29.97 unless you give `plan` and `pack` the option `--rate 59.94`. `audit` reads the rate and the starts from the packed file.
 - `plan` takes the keyframes in time order, and makes a start of each that would move if it were measured from the start before. **This needn't give the fewest starts.**
+- With `--whole-seconds`, the start is that keyframe's label with its frames set to 00, and later keyframes are judged from there, so the plan may have more starts or fewer. If drop-frame counting skips that label, the start is the whole second before: `01:01:00;15` gives `01:00:59;00`.
 - You can also write the starts yourself, as labels in any order. A keyframe is measured from the latest start that's at or before it, or from `00:00:00;00` if there's none. It keeps that start until you pack again, even if you edit its label into another section.
 - A time is read back on its start's frame plus the nearest whole number of frames, the later in a tie. A player that rounds down will see other frames: at 29.97 it would move 964 of the first 1,919, where this tool lists none.
 - From about 18 h 12 min after its start, a time overflows to infinity, which is on no frame. One that lands after the day's last frame is listed as `past the end of the day`, with its shift.
@@ -36,7 +44,7 @@ Those times were measured from midnight. To keep every frame, plan starts and pa
 - That check has two limits. A file is judged by its first four bytes alone, so a damaged packed file is replaced, and so is any other file that starts with `HFKF`. And a file that another program writes between the check and the save isn't seen.
 - `audit` exits with 0 if no keyframe moved, and 1 if any did. `plan` exits with 0, even if it has no start to print. Every command exits with 2 for bad input or a file that can't be read, written or replaced, and with 141 if the reader of standard output goes away. `audit`'s closing count goes to standard error.
 
-The packed format is described at the top of src/packed.stet. Every label of a day at 59.94, which is 5.2 million keyframes, packs in about 0.3 s, and audits in about 0.5 s and 190 MB. Shuffled, it's planned in about 0.4 s, and with every label as a start it packs in about 1.5 s and 260 MB. Keyframes that aren't in time order can take up to 14 bytes each, since a start is stored wherever the section changes.
+The packed format is described at the top of src/packed.stet. Every label of a day at 59.94, which is 5.2 million keyframes, packs in about 0.3 s, and audits in about 0.5 s and 190 MB. Shuffled, it's planned in about 0.4 s, with or without `--whole-seconds`, and with every label as a start it packs in about 1.5 s and 260 MB. Keyframes that aren't in time order can take up to 14 bytes each, since a start is stored wherever the section changes.
 
 ## What's proved
 
@@ -63,21 +71,22 @@ The packed file:
 - It saves only if it has read `HFKF` at the start of the output, or the system has said that the output is missing, empty or not an ordinary file. That check opens only what it has seen to be an ordinary file, and asks for just its first four bytes.
 - It fails only if the output is the file of labels or of starts or fails that check, the labels or the starts are refused, or a file can't be read or written. These two rules suppose that the output doesn't change meanwhile.
 
-`plan`:
+`plan`, with or without `--whole-seconds`:
 - Packing keyframes with the starts that are planned for them, at the same rate, gives times in which an audit finds no move. Carrying the starts from `plan`'s output to `pack --starts` is only tested.
-- When it succeeds, its output is the label of each planned start, earliest first, and nothing else. Each start is a keyframe that would have moved from the start before it, or from midnight for the first.
+- When it succeeds, its output is the label of each planned start, earliest first and none twice, and nothing else.
+- Each start is there for a keyframe that would have moved from the start before it, or from midnight for the first. It's that keyframe itself, or with `--whole-seconds` the latest label at or before it whose frames are 00.
 - It prints nothing on standard output until it has accepted the labels, and it changes no file. It fails only if the labels are refused or can't be read, or its output can't be written.
 
 ## What's only tested
 
 - Each frame's time is stored as the nearest 16-bit float, and each bit pattern is read as IEEE 754 says. The tests try every frame of a day at both rates, and all 65,536 patterns. That a time never rounds to a NaN or a negative number, and that a finite one is read back in range, are also checked at run time.
-- The command line's files and rate reach the right command, and its result or failure becomes the exit code.
+- The command line's files and options reach the right command, and its result or failure becomes the exit code.
 - Labels that are rewritten during a command are taken as all old or all new, or are refused. A change is seen by the file's size and time, so one that keeps both is missed.
 - A huge line that's no label is refused without being read to its end (test/run.sh).
 - The messages on standard error are right, including the closing count and which of `pack`'s refusals comes first.
 - With no starts, the packed file is byte for byte what it was before there were starts. With starts, keyframes in time order take at most 2 bytes each, with 16 for each start and 48 besides.
-- `pack` and `audit` agree with a plain model on generated files without starts, including labels that were edited after packing. `plan` agrees with one on generated keyframes.
-- The built program's packed file and report match a plain Python version's byte for byte, on every label of a day at both rates (test/whole_day.py). So does its plan for such a day, in order or shuffled, and its report on a shuffled sample of a day that's packed with starts (test/whole_day_starts.py).
+- `pack` and `audit` agree with a plain model on generated files without starts, including labels that were edited after packing. `plan` agrees with one on generated keyframes, with or without `--whole-seconds`.
+- The built program's packed file and report match a plain Python version's byte for byte, on every label of a day at both rates (test/whole_day.py). So does its plan for such a day, in order or shuffled, and its report on a shuffled sample of a day that's packed with starts (test/whole_day_starts.py). So does its plan on whole seconds, for a shuffled day and for the first second of every minute (test/whole_day_seconds.py).
 - A link to the labels or the starts counts as the same file, and either may come from a pipe (test/run.sh).
 - An output is judged by the file that a link or /dev/stdout leads to, a huge one is refused at once, and a pipe or a device is still written (test/run.sh).
 - A kill, a power loss or a failing disk during `pack` leaves the old packed file or the new one.
