@@ -48,31 +48,39 @@ The packed format is described at the top of src/packed.stet. Every label of a d
 
 ## What's proved
 
+These rules rest on three jobs that are only tested:
+- Turning a count of frames into seconds and rounding that to a 16-bit float, and reading such a float back as seconds.
+- Passing the command line's files and options to the command, and making its result the exit code.
+- Writing out the bytes that `pack` has made.
+
+They also suppose that no other program changes a file while a command is using it.
+
 Labels:
 - Text is accepted as a label if and only if it's `HH:MM:SS;FF` and drop-frame counting reaches it.
 - Converting a label to a frame number and back gives the same label, and so does writing it as text and reading that.
 - A later label is a later frame, and no label is as much as 0.2 s from the clock.
-- A file of labels is accepted only if every line is blank or is one label. It then gives one keyframe for each label, in order and with its line number, even if labels repeat. It's refused only at its first bad line, or if it can't be read or is seen to change. This supposes that the file doesn't change while it's read.
+- A file of labels is accepted only if every line is blank or is one label. It then gives one keyframe for each label, in order and with its line number, even if labels repeat. It's refused only at its first bad line, or if it can't be read or is seen to change.
 - However long a line is, only a label's worth of it is kept, beside the buffer for one read.
 
 The packed file:
 - Decoding gives back just the rate, times and starts that were encoded. The decoder accepts only a file with the right header, size and checksum, and no file can crash it.
 - A good file is refused once any one byte is changed, or it's cut short or added to. Wider damage could happen to keep the same CRC-32.
-- Reading stops once a file turns out to have no header, or to be longer than its header says. If the file can be read and doesn't change meanwhile, it's accepted if and only if the whole of it is good.
+- Reading stops once a file turns out to have no header, or to be longer than its header says. A file that can be read is accepted if and only if the whole of it is good.
 
 `audit`:
-- When it succeeds, its output is one line for each keyframe whose start and time in the packed file put it on a different frame from its label in the file of labels, in order, and nothing else. Each has the line number, the label as it was written, and where it is now: a label and the shift, past the end of the day and the shift, or infinity. Its result is 0 if there are none, and otherwise 1.
-- A time in seconds is given the nearest frame, or the later one in a tie, and only infinity is on no frame. Turning a 16-bit float's bits into seconds is only tested.
+- When it succeeds, it lists each keyframe that's read back on a different frame from its label, once and in order, and nothing else. Its result is 0 if there are none, and otherwise 1.
+- Each line has the line number, the label as it was written, and where the keyframe is now: on another label, past the end of the day, or at infinity. The first two come with the shift in frames.
+- A time in seconds is given the nearest frame, or the later one in a tie, and only infinity is on no frame.
 - It prints nothing on standard output until it has accepted both files, and it changes no file. It fails only for damage, a bad line, counts that differ, labels that changed while they were read, or a failed read or write.
 
 `pack`:
-- The bytes that it hands over to be saved are a packed file with the chosen rate and, for each label in order, the latest start that's at or before it and its time from there. Rounding a time to a 16-bit float, and writing those bytes out, are only tested.
+- It makes a packed file with the chosen rate and one time for each label, in order. That time is made from the count of frames since the latest start at or before the label, and is stored with that start.
 - It saves only to its output, and only after it has read the labels and any starts without error, and checked that the output is neither of those files. It succeeds only if that save did. Nothing else in the program can change a file.
-- It saves only if it has read `HFKF` at the start of the output, or the system has said that the output is missing, empty or not an ordinary file. That check opens only what it has seen to be an ordinary file, and asks for just its first four bytes.
-- It fails only if the output is the file of labels or of starts or fails that check, the labels or the starts are refused, or a file can't be read or written. These two rules suppose that the output doesn't change meanwhile.
+- It saves only if the output is missing, is empty, isn't an ordinary file or starts with `HFKF`. To check, it opens only an ordinary file, and reads just the first four bytes.
+- It fails only if one of those two rules forbids the output, the labels or the starts are refused, or a file can't be read or written.
 
 `plan`, with or without `--whole-seconds`:
-- Packing keyframes with the starts that are planned for them, at the same rate, gives times in which an audit finds no move. Carrying the starts from `plan`'s output to `pack --starts` is only tested.
+- If keyframes are packed with the starts that are planned for them, at the same rate, an audit finds no move. Carrying the starts from `plan`'s output to `pack --starts` is only tested.
 - When it succeeds, its output is the label of each planned start, earliest first and none twice, and nothing else.
 - Each start is there for a keyframe that would have moved from the start before it, or from midnight for the first. It's that keyframe itself, or with `--whole-seconds` the latest label at or before it whose frames are 00.
 - It prints nothing on standard output until it has accepted the labels, and it changes no file. It fails only if the labels are refused or can't be read, or its output can't be written.
