@@ -1,7 +1,7 @@
 # Notes
 
 ## Open questions
-- Which start should `plan --whole-seconds` give a keyframe such as 01:01:00;15? The ticket says 01:01:00;00, but drop-frame counting skips that label, so `pack` would reject it (rules 3 and 11). It gives the whole second before, 01:00:59;00, which is still round. The other choice is the minute's first label, 01:01:00;02 (;04 at 59.94), which is nearer but isn't round.
+None.
 
 ## Rules that must always hold
 1. Whatever the starts, a keyframe is listed if and only if it's read back on a different frame from its original label.
@@ -25,7 +25,7 @@
 - The packed file has only the starts that keyframes belong to. If they all belong to 00:00:00;00, it's byte for byte the file that's packed with no starts.
 - If the keyframes are in time order, the packed file takes at most 2 bytes for each, 16 for each start and 48 besides.
 - `plan` takes the keyframes in time order, from a start at 00:00:00;00. One that wouldn't keep its frame from the current start needs a new start, which is printed and becomes the current start. No other does, however far it is from its start.
-- That new start is the keyframe itself, or with `--whole-seconds` the latest label at or before it whose frames are 00. Later keyframes are judged from the start, even if there's no keyframe on it.
+- That new start is the keyframe itself, or with `--whole-seconds` the latest label at or before it whose frames are 00, which is 01:00:59;00 for 01:01:00;15. Later keyframes are judged from the start, even if there's no keyframe on it.
 - Both drop-frame rates work, 29.97 and 59.94, and 29.97 is the default.
 - A label is exactly `HH:MM:SS;FF`, with hours up to 23. One with a colon before its frames is non-drop timecode, and is rejected.
 - Blank lines, any number of spaces, tabs, CRs and form feeds around a label, and a byte-order mark at the start of the file are ignored. Anything else on a line is rejected, even a second label or a comment. Blank lines still count in line numbers.
