@@ -100,6 +100,19 @@ expect_exit 0 "$PROGRAM" pack show.txt -o dangling_link
 cmp old.hfk show.hfk
 cmp absent.hfk show.hfk
 
+# A standard stream adds to a file or writes over its start, which would spoil a packed file.
+ln -s /dev/stdout stdout_link
+for output in '/dev/stdout >>' '/dev/stdout 1<>' 'stdout_link >>' 'old.hfk >>'; do
+  expect_exit 2 sh -c "\"\$PROGRAM\" pack /dev/null -o $output old.hfk"
+  expect_text err "won't replace"
+  cmp old.hfk show.hfk
+done
+
+# The message goes to standard error even if that's the output.
+expect_exit 2 sh -c '"$PROGRAM" pack show.txt -o /dev/stderr 2>> old.hfk'
+message="keyaudit: /dev/stderr: won't replace a file that standard output or error is redirected to"
+{ cat show.hfk && echo "$message"; } | cmp - old.hfk
+
 # This terabyte takes no space, but it would take minutes to read.
 dd if=/dev/null of=huge.mov bs=1048576 seek=1048576 2> err
 expect_exit 2 timeout 10 "$PROGRAM" pack show.txt -o huge.mov
