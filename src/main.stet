@@ -33,6 +33,17 @@ claim before io.save_or_print(to, _) {
     })
 }
 
+// Nor is it saved over if a standard stream leads to it, since a stream doesn't replace its file.
+claim before io.save_or_print(to, _) {
+  to is some(out)
+    and (packed.has_nothing_to_lose(out)
+      or (io.is_same_file(out, stdout_path) returned false
+        and io.is_same_file(out, stderr_path) returned false))
+}
+
+const stdout_path: Path = "/dev/stdout"
+const stderr_path: Path = "/dev/stderr"
+
 // These follow diff.
 const exit_moved: u8 = 1
 const exit_trouble: u8 = 2
