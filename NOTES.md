@@ -13,9 +13,10 @@ None.
 7. Packing never overwrites my labels or my starts, however they reach it, or any other file that has something in it and doesn't start as a packed file does.
 8. Every line that isn't blank becomes exactly one keyframe, or stops the command.
 9. A file that's plainly wrong is refused without the rest of it being read, however large it is.
-10. Packing over an earlier packed file still works, and never leaves half a file.
+10. Packing over an earlier packed file still works, unless standard output or standard error is redirected to it, and never leaves half a file.
 11. Packing my labels with the starts that `plan` gives for them, at the same rate, moves no keyframe, with or without `--whole-seconds`.
 12. Planned starts come earliest first, none comes twice, and none is later than the keyframe that needed it.
+13. If `pack` succeeds and its output is an ordinary file, that file is exactly one whole packed file.
 
 ## Other rules
 - A keyframe belongs to the latest start that's at or before it, or to 00:00:00;00 if there's none. Its time is the real time from that start's frame to its own.
@@ -34,7 +35,8 @@ None.
 - A file of labels whose size or time changes while it's read is refused, even if it was only added to.
 - `pack` reports the first of these that it finds: an output that's the file of labels, an output that's the file of starts, labels that are bad or can't be read, starts that are, and an output that it won't replace. An output that can't be looked at, such as a link to itself, counts as the last of these.
 - An output whose size is 0 counts as empty, even if it can't be read.
-- If standard output is redirected to an ordinary file, `-o /dev/stdout` is a name for that file. So `> new.hfk` works, and `>> notes.txt` is refused if notes.txt has text in it.
+- If standard output is redirected to an ordinary file, `-o /dev/stdout` is a name for that file. So `> new.hfk` works, and `>> old.hfk` is refused if old.hfk has anything in it.
+- If a redirected file was emptied after its stream wrote to it, the stream writes past its start. `pack` only sees that after writing, so it exits with 2 and leaves what it wrote.
 - An output that's a pipe or standard output is written in order, so a failure can leave part of it.
 - `audit` pairs labels with stored times by their order, and refuses files whose counts differ. A label that was edited after packing is compared with the stored time like any other, and that time keeps the start that it was packed with.
 - A packed file that has a NaN or a negative time, even -0, or a start that's outside the day, is refused as damaged.

@@ -41,7 +41,8 @@ For round starts, which are easier to type, add `--whole-seconds`:
 - From about 18 h 12 min after its start, a time overflows to infinity, which is on no frame. One that lands after the day's last frame is listed as `past the end of the day`, with its shift.
 - A label that drop-frame counting skips, such as `00:01:00;00`, is rejected, with its line number.
 - If the output is an ordinary file that exists, by whatever name or link, `pack` replaces it only if it's empty or starts with `HFKF`, as a packed file does. Any other is refused and left as it was, and so is one whose start can't be read. No option forces it, so delete the file yourself. A pipe or a device is written without this check.
-- That check has two limits. A file is judged by its first four bytes alone, so a damaged packed file is replaced, and so is any other file that starts with `HFKF`. And a file that another program writes between the check and the save isn't seen.
+- `pack` also refuses an ordinary file that has anything in it if standard output or standard error is redirected to it, as in `-o /dev/stdout >> show.hfk`. The message still goes to standard error, so with `2>> show.hfk` it's added to that file, which spoils it. `-o /dev/stdout > show.hfk` works, and so does a pipe.
+- These checks have two limits. A file is judged by its first four bytes alone, so a damaged packed file is replaced, and so is any other file that starts with `HFKF`. And a file that another program writes between the checks and the save isn't seen.
 - `audit` exits with 0 if no keyframe moved, and 1 if any did. `plan` exits with 0, even if it has no start to print. Every command exits with 2 for bad input or a file that can't be read, written or replaced, and with 141 if the reader of standard output goes away. `audit`'s closing count goes to standard error.
 
 The packed format is described at the top of src/packed.stet. Every label of a day at 59.94, which is 5.2 million keyframes, packs in about 0.3 s, and audits in about 0.5 s and 190 MB. Shuffled, it's planned in about 0.4 s, with or without `--whole-seconds`, and with every label as a start it packs in about 1.5 s and 260 MB. Keyframes that aren't in time order can take up to 14 bytes each, since a start is stored wherever the section changes.
@@ -77,7 +78,8 @@ The packed file:
 - It makes a packed file with the chosen rate and one time for each label, in order. That time is made from the count of frames since the latest start at or before the label, and is stored with that start.
 - It saves only to its output, and only after it has read the labels and any starts without error, and checked that the output is neither of those files. It succeeds only if that save did. Nothing else in the program can change a file.
 - It saves only if the output is missing, is empty, isn't an ordinary file or starts with `HFKF`. To check, it opens only an ordinary file, and reads just the first four bytes.
-- It fails only if one of those two rules forbids the output, the labels or the starts are refused, or a file can't be read or written.
+- It saves over an ordinary file that has something in it only after finding that it's neither standard output nor standard error.
+- It fails only if one of those three rules forbids the output, the labels or the starts are refused, a file can't be read or written, or a redirected output turns out longer than what was written to it.
 
 `plan`, with or without `--whole-seconds`:
 - If keyframes are packed with the starts that are planned for them, at the same rate, an audit finds no move. Carrying the starts from `plan`'s output to `pack --starts` is only tested.
@@ -97,4 +99,5 @@ The packed file:
 - The built program's packed file and report match a plain Python version's byte for byte, on every label of a day at both rates (test/whole_day.py). So does its plan for such a day, in order or shuffled, and its report on a shuffled sample of a day that's packed with starts (test/whole_day_starts.py). So does its plan on whole seconds, for a shuffled day and for the first second of every minute (test/whole_day_seconds.py).
 - A link to the labels or the starts counts as the same file, and either may come from a pipe (test/run.sh).
 - An output is judged by the file that a link or /dev/stdout leads to, a huge one is refused at once, and a pipe or a device is still written (test/run.sh).
+- When `pack` succeeds, an ordinary output is exactly one whole packed file, by each of its names and however it's redirected (test/redirected.py).
 - A kill, a power loss or a failing disk during `pack` leaves the old packed file or the new one.

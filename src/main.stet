@@ -17,6 +17,7 @@ claim never uses files except [
   packed.read_file,
   keyframes.read_file,
   packed.may_replace,
+  io.stat,
   io.is_same_file,
   io.save_or_print,
 ]
@@ -94,6 +95,14 @@ fn refuse_if_output(input: Path, out: Path, what: Str) -> io.Error? {
   none
 }
 
+// The size of the ordinary file at this path, if standard output or error is redirected to it.
+fn redirected_size(path: Path) -> Int? {
+  stat = try io.stat(path)
+  if stat.kind != :file { return none }
+  if io.is_same_file(path, stdout_path) or io.is_same_file(path, stderr_path) { return stat.size }
+  none
+}
+
 fn pack(labels: Path, starts: Path?, out: Path, rate: Rate) -> u8 {
   // Nothing is written over the labels or the starts, or until all of them have been accepted.
   claim before io.save_or_print(to, _) {
@@ -125,13 +134,17 @@ fn pack(labels: Path, starts: Path?, out: Path, rate: Rate) -> u8 {
 
   claim if succeeds { result == 0 and io.save_or_print returned _ }
 
-  // It fails only to protect a file, for a bad line, or if a file can't be read or written.
+  // It fails only to protect a file, for a bad line, or if a file can't be read or written whole.
   claim if fails {
     io.is_same_file(labels, out) returned true
       or io.is_same_file failed _
       or keyframes.read_file(labels, rate) failed _
       or (starts is some(path)
         and (io.is_same_file(path, out) returned true or keyframes.read_file(path, rate) failed _))
+      or io.stat failed _
+      or any redirected_size(path) returned some(size) {
+        path == out and size != 0 and every save(_, file) returned _ { size > file.size }
+      }
       or packed.may_replace(out) returned false
       or packed.may_replace(out) failed _
       or io.save_or_print failed _
@@ -143,11 +156,25 @@ fn pack(labels: Path, starts: Path?, out: Path, rate: Rate) -> u8 {
 
   // Reported any sooner, a path that can't be looked at would hide the refusals that come first.
   if (labels_error else starts_error) is some(e) { fail e }
+  redirected = redirected_size(out)
+  if redirected is some(size) and size != 0 {
+    fail Refused {
+      message: "{out}: won't replace a file that standard output or error is redirected to",
+    }
+  }
+
   if not packed.may_replace(out) {
     fail Refused { message: "{out}: won't replace a file that isn't a packed keyframe file" }
   }
 
-  save(out, packed.encode(track))
+  file = packed.encode(track)
+  save(out, file)
+
+  // A stream writes at its own position, which is past the end if its file has been emptied.
+  if redirected is not none and redirected_size(out) is some(size) and size > file.size {
+    fail Refused { message: "{out}: the packed file wasn't written at the start of this file" }
+  }
+
   0
 }
 

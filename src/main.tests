@@ -661,7 +661,7 @@ test "labels that are rewritten during a command are all old, all new or refused
     each("pack labels.txt -o labels.hfk", "audit labels.hfk labels.txt", "plan labels.txt")
   old_labels = "00:00:01;00\n".repeat(500)
   new_labels = "00:10:00;00\n".repeat(each(0, 400, 500, 600))
-  operation = each(1..=25)
+  operation = each(1..=30)
   with_tool(() => {
     set_up(old_labels)
     with_old = outcome_of(arguments)
@@ -680,7 +680,7 @@ test "labels that are rewritten during a command are all old, all new or refused
       },
     )
 
-    if operation == 25 { expect rewrite is none }  // So no operation was left out.
+    if operation == 30 { expect rewrite is none }  // So no operation was left out.
     if rewrite is none { expect outcome == with_old }
     if outcome != with_old and outcome != with_new {
       expect outcome.packed == untouched
