@@ -582,6 +582,36 @@ test "only plan has --whole-seconds, which takes no value" with scenarios {
   })
 }
 
+table Repeat  | arguments: Str                                     | option: Str {
+  two_starts  | "pack show.txt -o a.hfk --starts s1 --starts s2"   | "--starts"
+  same_starts | "pack --starts=s1 show.txt -o a.hfk --starts s1"   | "--starts"
+  two_outs    | "pack show.txt -o a.hfk -o b.hfk"                  | "--out"
+  both_names  | "pack show.txt --out=a.hfk -oa.hfk"                | "--out"
+  pack_rates  | "pack show.txt -o a.hfk --rate 59.94 --rate=29.97" | "--rate"
+  plan_rates  | "plan show.txt --rate 59.94 --rate 59.94"          | "--rate"
+}
+
+test "an option that takes a value is refused by name if it's given twice" with scenarios {
+  repeat = each(Repeat.all)
+  with_tool(() => {
+    write_file("show.txt", file_of("01:00:01;01 01:00:45;10 01:10:00;05 19:00:00;00"))
+    write_file("s1", file_of("01:00:01;01 01:10:00;05"))
+    write_file("s2", file_of("19:00:00;00"))
+    before = main_host().edit_disk(disk => copy disk.files)
+    outcome = run_command(repeat.arguments)
+    expect outcome.exit_code == 2 and outcome.stdout == ""
+    expect outcome.stderr.contains("{repeat.option} was given twice")
+    expect main_host().edit_disk(disk => copy disk.files) == before
+  })
+}
+
+test "--whole-seconds has no value to lose, so it may be given twice" with scenarios {
+  with_tool(() => {
+    expect run_command("plan show.txt --whole-seconds --whole-seconds")
+      == CommandResult { stdout: file_of("00:10:00;00 01:00:01;00 19:00:00;00") }
+  })
+}
+
 test "audit lists nothing if either file is at fault" with scenarios {
   with_tool(() => {
     expect run_command("pack show.txt -o show.hfk") == CommandResult {}
