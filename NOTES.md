@@ -17,6 +17,7 @@ None.
 11. Packing my labels with the starts that `plan` gives for them, at the same rate, moves no keyframe, with or without `--whole-seconds`.
 12. Planned starts come earliest first, none comes twice, and none is later than the keyframe that needed it.
 13. If `pack` succeeds and its output is an ordinary file, that file is exactly one whole packed file.
+14. No file or option value that I give is silently dropped.
 
 ## Other rules
 - A keyframe belongs to the latest start that's at or before it, or to 00:00:00;00 if there's none. Its time is the real time from that start's frame to its own.

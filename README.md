@@ -40,6 +40,7 @@ For round starts, which are easier to type, add `--whole-seconds`:
 - A time is read back on its start's frame plus the nearest whole number of frames, the later in a tie. A player that rounds down will see other frames: at 29.97 it would move 964 of the first 1,919, where this tool lists none.
 - From about 18 h 12 min after its start, a time overflows to infinity, which is on no frame. One that lands after the day's last frame is listed as `past the end of the day`, with its shift.
 - A label that drop-frame counting skips, such as `00:01:00;00`, is rejected, with its line number.
+- An option that takes a value is refused if it's given twice, even with the same value. `-o` and `--out` are one option.
 - If the output is an ordinary file that exists, by whatever name or link, `pack` replaces it only if it's empty or starts with `HFKF`, as a packed file does. Any other is refused and left as it was, and so is one whose start can't be read. No option forces it, so delete the file yourself. A pipe or a device is written without this check.
 - `pack` also refuses an ordinary file that has anything in it if standard output or standard error is redirected to it, as in `-o /dev/stdout >> show.hfk`. The message still goes to standard error, so with `2>> show.hfk` it's added to that file, which spoils it. `-o /dev/stdout > show.hfk` works, and so does a pipe.
 - These checks have two limits. A file is judged by its first four bytes alone, so a damaged packed file is replaced, and so is any other file that starts with `HFKF`. And a file that another program writes between the checks and the save isn't seen.
@@ -90,7 +91,7 @@ The packed file:
 ## What's only tested
 
 - Each frame's time is stored as the nearest 16-bit float, and each bit pattern is read as IEEE 754 says. The tests try every frame of a day at both rates, and all 65,536 patterns. That a time never rounds to a NaN or a negative number, and that a finite one is read back in range, are also checked at run time.
-- The command line's files and options reach the right command, and its result or failure becomes the exit code.
+- The command line's files and options reach the right command, an option's second value is refused, and the command's result or failure becomes the exit code.
 - Labels that are rewritten during a command are taken as all old or all new, or are refused. A change is seen by the file's size and time, so one that keeps both is missed.
 - A huge line that's no label is refused without being read to its end (test/run.sh).
 - The messages on standard error are right, including the closing count and which of `pack`'s refusals comes first.

@@ -273,7 +273,7 @@ fn run(command: Command) -> u8 {
 }
 
 fn main() -> u8 {
-  command = cli.read<Command>("keyaudit") catch e { return cli.report(e) }
+  command = cli.read<Command>("keyaudit", reject_repeats: true) catch e { return cli.report(e) }
   run(command) catch failure {
     message = match failure {
       Refused(refused) => refused.message
