@@ -33,6 +33,13 @@ expect_not_replaced() {
   test "$(cat err)" = "keyaudit: $1: won't replace a file that isn't a packed keyframe file"
 }
 
+# Runs the program with arguments that name one pipe as both inputs.
+expect_one_pipe() {
+  expect_exit 2 timeout 10 "$PROGRAM" "$@"
+  test ! -s out
+  expect_text err 'are the same pipe'
+}
+
 printf '00:00:01;00\n00:10:00;05\n' > show.txt
 expect_exit 0 "$PROGRAM" pack show.txt -o show.hfk
 test "$(wc -c < show.hfk)" -eq 22
@@ -130,6 +137,37 @@ timeout 10 cat pipe > piped.hfk &
 expect_exit 0 timeout 10 "$PROGRAM" pack show.txt -o pipe
 wait
 cmp piped.hfk show.hfk
+
+# One pipe can't be both inputs, since the first would use it up. Nobody writes to the named one.
+ln -s pipe pipe_link
+ln pipe pipe_hard_link
+for names in /dev/stdin:/dev/stdin /dev/fd/0:/dev/fd/3 pipe:pipe pipe_link:pipe_hard_link; do
+  first=${names%:*} second=${names#*:}
+  cat show.txt | expect_one_pipe pack "$first" -o unwritten.hfk --starts "$second" 3<&0
+  cat show.hfk | expect_one_pipe audit "$first" "$second" 3<&0
+done
+test ! -e unwritten.hfk
+
+# What's in the pipe is left there.
+cat show.txt | { expect_one_pipe pack /dev/stdin -o show.txt --starts /dev/stdin; cmp - show.txt; }
+
+# An output that's one of the inputs is reported first.
+expect_exit 2 timeout 10 "$PROGRAM" pack pipe -o pipe_link --starts pipe
+expect_text err 'would overwrite the labels'
+
+# Two pipes work, and so does one ordinary file or device as both.
+cat show.txt | { cat show.txt | "$PROGRAM" pack /dev/fd/3 -o two.hfk --starts /dev/stdin; } 3<&0
+cat two.hfk | { cat show.txt | expect_exit 0 "$PROGRAM" audit /dev/fd/3 /dev/stdin; } 3<&0
+expect_exit 0 "$PROGRAM" pack /dev/stdin -o one.hfk --starts /dev/stdin < show.txt
+cmp one.hfk two.hfk
+expect_exit 0 "$PROGRAM" pack /dev/null -o none.hfk --starts /dev/null
+
+# A second input that can't be looked at doesn't hide a fault in a pipe that's the first.
+ln -s loop loop
+echo bad | expect_exit 2 "$PROGRAM" pack /dev/stdin -o unwritten.hfk --starts loop
+expect_text err '/dev/stdin:1: expected a label'
+echo bad | expect_exit 2 "$PROGRAM" audit /dev/stdin loop
+expect_text err "isn't a packed keyframe file"
 
 expect_exit 2 "$PROGRAM" pack missing -o show.hfk
 expect_text err 'no such file or folder'
