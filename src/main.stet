@@ -42,6 +42,28 @@ claim before io.save_or_print(to, _) {
         and io.is_same_file(out, stderr_path) returned false))
 }
 
+// Reading a pipe uses it up, so no input is read from the same pipe as an earlier one.
+claim before keyframes.read_file(path, _) { is_not_used_up(path) }
+claim before packed.read_file(path) { is_not_used_up(path) }
+
+spec fn is_not_used_up(path: Path) -> Bool {
+  (every keyframes.read_file(earlier, _) returned _ { are_not_one_pipe(earlier, path) })
+    and every packed.read_file(earlier) returned _ { are_not_one_pipe(earlier, path) }
+}
+
+// Whether both paths were looked at, and didn't lead to one pipe.
+spec fn are_not_one_pipe(first: Path, second: Path) -> Bool {
+  any io.stat(first_at) returned first_stat {
+    any io.stat(second_at) returned second_stat {
+      first_at == first
+        and second_at == second
+        and if first_stat is some(a) and second_stat is some(b) {
+          a.kind != :pipe or a.device != b.device or a.inode != b.inode
+        }
+    }
+  }
+}
+
 const stdout_path: Path = "/dev/stdout"
 const stderr_path: Path = "/dev/stderr"
 
