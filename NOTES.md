@@ -34,7 +34,7 @@ None.
 - Labels may repeat and come in any order, and a file may have none.
 - The first bad label stops a command, which then writes and lists nothing.
 - A file of labels whose size or time changes while it's read is refused, even if it was only added to.
-- `pack` reports the first of these that it finds: an output that's the file of labels, an output that's the file of starts, labels that are bad or can't be read, starts that are, and an output that it won't replace. An output that can't be looked at, such as a link to itself, counts as the last of these.
+- `pack` reports the first of these that it finds: an output that's the file of labels, an output that's the file of starts, one pipe as both inputs, labels that are bad or can't be read, starts that are, and an output that it won't replace. An output that can't be looked at, such as a link to itself, counts as the last of these.
 - An output whose size is 0 counts as empty, even if it can't be read.
 - If standard output is redirected to an ordinary file, `-o /dev/stdout` is a name for that file. So `> new.hfk` works, and `>> old.hfk` is refused if old.hfk has anything in it.
 - If a redirected file was emptied after its stream wrote to it, the stream writes past its start. `pack` only sees that after writing, so it exits with 2 and leaves what it wrote.

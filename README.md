@@ -41,6 +41,8 @@ For round starts, which are easier to type, add `--whole-seconds`:
 - From about 18 h 12 min after its start, a time overflows to infinity, which is on no frame. One that lands after the day's last frame is listed as `past the end of the day`, with its shift.
 - A label that drop-frame counting skips, such as `00:01:00;00`, is rejected, with its line number.
 - An option that takes a value is refused if it's given twice, even with the same value. `-o` and `--out` are one option.
+- One pipe, by whatever names, is refused as both inputs of `pack` or of `audit`, before it's read or waited on. Two pipes work, and so does one ordinary file as both labels and starts.
+- Empty starts are good, so **if a `plan` that's piped into `pack` fails, `pack` packs with no starts** and exits with 0. Save the plan in a file and check its exit code first, or audit afterwards.
 - If the output is an ordinary file that exists, by whatever name or link, `pack` replaces it only if it's empty or starts with `HFKF`, as a packed file does. Any other is refused and left as it was, and so is one whose start can't be read. No option forces it, so delete the file yourself. A pipe or a device is written without this check.
 - `pack` also refuses an ordinary file that has anything in it if standard output or standard error is redirected to it, as in `-o /dev/stdout >> show.hfk`. The message still goes to standard error, so with `2>> show.hfk` it's added to that file, which spoils it. `-o /dev/stdout > show.hfk` works, and so does a pipe.
 - These checks have two limits. A file is judged by its first four bytes alone, so a damaged packed file is replaced, and so is any other file that starts with `HFKF`. And a file that another program writes between the checks and the save isn't seen.
@@ -64,6 +66,9 @@ Labels:
 - A file of labels is accepted only if every line is blank or is one label. It then gives one keyframe for each label, in order and with its line number, even if labels repeat. It's refused only at its first bad line, or if it can't be read or is seen to change.
 - However long a line is, only a label's worth of it is kept, beside the buffer for one read.
 
+Inputs:
+- A command reads its second input only after finding that it isn't the same pipe as the first.
+
 The packed file:
 - Decoding gives back just the rate, times and starts that were encoded. The decoder accepts only a file with the right header, size and checksum, and no file can crash it.
 - A good file is refused once any one byte is changed, or it's cut short or added to. Wider damage could happen to keep the same CRC-32.
@@ -73,14 +78,14 @@ The packed file:
 - When it succeeds, it lists each keyframe that's read back on a different frame from its label, once and in order, and nothing else. Its result is 0 if there are none, and otherwise 1.
 - Each line has the line number, the label as it was written, and where the keyframe is now: on another label, past the end of the day, or at infinity. The first two come with the shift in frames.
 - A time in seconds is given the nearest frame, or the later one in a tie, and only infinity is on no frame.
-- It prints nothing on standard output until it has accepted both files, and it changes no file. It fails only for damage, a bad line, counts that differ, labels that changed while they were read, or a failed read or write.
+- It prints nothing on standard output until it has accepted both files, and it changes no file. It fails only for one pipe as both inputs, damage, a bad line, counts that differ, labels that changed while they were read, or a failed read or write.
 
 `pack`:
 - It makes a packed file with the chosen rate and one time for each label, in order. That time is made from the count of frames since the latest start at or before the label, and is stored with that start.
 - It saves only to its output, and only after it has read the labels and any starts without error, and checked that the output is neither of those files. It succeeds only if that save did. Nothing else in the program can change a file.
 - It saves only if the output is missing, is empty, isn't an ordinary file or starts with `HFKF`. To check, it opens only an ordinary file, and reads just the first four bytes.
 - It saves over an ordinary file that has something in it only after finding that it's neither standard output nor standard error.
-- It fails only if one of those three rules forbids the output, the labels or the starts are refused, a file can't be read or written, or a redirected output turns out longer than what was written to it.
+- It fails only if one of those three rules forbids the output, the labels or the starts are refused or are one pipe, a file can't be read or written, or a redirected output turns out longer than what was written to it.
 
 `plan`, with or without `--whole-seconds`:
 - If keyframes are packed with the starts that are planned for them, at the same rate, an audit finds no move. Carrying the starts from `plan`'s output to `pack --starts` is only tested.
@@ -98,7 +103,7 @@ The packed file:
 - With no starts, the packed file is byte for byte what it was before there were starts. With starts, keyframes in time order take at most 2 bytes each, with 16 for each start and 48 besides.
 - `pack` and `audit` agree with a plain model on generated files without starts, including labels that were edited after packing. `plan` agrees with one on generated keyframes, with or without `--whole-seconds`.
 - The built program's packed file and report match a plain Python version's byte for byte, on every label of a day at both rates (test/whole_day.py). So does its plan for such a day, in order or shuffled, and its report on a shuffled sample of a day that's packed with starts (test/whole_day_starts.py). So does its plan on whole seconds, for a shuffled day and for the first second of every minute (test/whole_day_seconds.py).
-- A link to the labels or the starts counts as the same file, and either may come from a pipe (test/run.sh).
+- A link to the labels or the starts counts as the same file, and either may come from a pipe. One pipe as both inputs is refused before any of it is read (test/run.sh).
 - An output is judged by the file that a link or /dev/stdout leads to, a huge one is refused at once, and a pipe or a device is still written (test/run.sh).
 - When `pack` succeeds, an ordinary output is exactly one whole packed file, by each of its names and however it's redirected (test/redirected.py).
 - A kill, a power loss or a failing disk during `pack` leaves the old packed file or the new one.

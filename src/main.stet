@@ -57,11 +57,13 @@ spec fn are_not_one_pipe(first: Path, second: Path) -> Bool {
     any io.stat(second_at) returned second_stat {
       first_at == first
         and second_at == second
-        and if first_stat is some(a) and second_stat is some(b) {
-          a.kind != :pipe or a.device != b.device or a.inode != b.inode
-        }
+        and not (first_stat is some(a) and second_stat is some(b) and is_one_pipe(a, b))
     }
   }
+}
+
+spec fn is_one_pipe(a: io.Stat, b: io.Stat) -> Bool {
+  a.kind == :pipe and a.device == b.device and a.inode == b.inode
 }
 
 const stdout_path: Path = "/dev/stdout"
@@ -117,6 +119,25 @@ fn refuse_if_output(input: Path, out: Path, what: Str) -> io.Error? {
   none
 }
 
+// Refuses one pipe as both inputs. If the system can't tell, it returns the reason, which belongs
+// after any fault in the first input.
+fn refuse_if_one_pipe(first: Path, second: Path) -> io.Error? {
+  claim if fails {
+    any io.stat(first_at) returned some(a) {
+      any io.stat(second_at) returned some(b) {
+        first_at == first and second_at == second and is_one_pipe(a, b)
+      }
+    }
+  }
+
+  stats = (io.stat(first), io.stat(second)) catch e { return e }
+  if stats is (some(a), some(b)) and a.kind == :pipe and a.is_same_file(b) {
+    fail Refused { message: "{first} and {second} are the same pipe, which can't be read twice" }
+  }
+
+  none
+}
+
 // The size of the ordinary file at this path, if standard output or error is redirected to it.
 fn redirected_size(path: Path) -> Int? {
   stat = try io.stat(path)
@@ -156,13 +177,16 @@ fn pack(labels: Path, starts: Path?, out: Path, rate: Rate) -> u8 {
 
   claim if succeeds { result == 0 and io.save_or_print returned _ }
 
-  // It fails only to protect a file, for a bad line, or if a file can't be read or written whole.
+  // It fails only to protect a file, for a bad line or one pipe as both inputs, or if a file can't
+  // be read or written whole.
   claim if fails {
     io.is_same_file(labels, out) returned true
       or io.is_same_file failed _
       or keyframes.read_file(labels, rate) failed _
       or (starts is some(path)
-        and (io.is_same_file(path, out) returned true or keyframes.read_file(path, rate) failed _))
+        and (io.is_same_file(path, out) returned true
+          or refuse_if_one_pipe(labels, path) failed _
+          or keyframes.read_file(path, rate) failed _))
       or io.stat failed _
       or any redirected_size(path) returned some(size) {
         path == out and size != 0 and every save(_, file) returned _ { size > file.size }
@@ -174,7 +198,10 @@ fn pack(labels: Path, starts: Path?, out: Path, rate: Rate) -> u8 {
 
   labels_error = refuse_if_output(labels, out, "labels")
   starts_error = if starts is some(path) { refuse_if_output(path, out, "starts") } else { none }
-  track = keyframes.to_track(rate, read_keyframes(labels, rate), read_starts(starts, rate))
+  pipe_error = if starts is some(path) { refuse_if_one_pipe(labels, path) } else { none }
+  originals = read_keyframes(labels, rate)
+  if pipe_error is some(e) { fail e }
+  track = keyframes.to_track(rate, originals, read_starts(starts, rate))
 
   // Reported any sooner, a path that can't be looked at would hide the refusals that come first.
   if (labels_error else starts_error) is some(e) { fail e }
@@ -227,9 +254,11 @@ fn print_moves(packed_file: Path, labels: Path) -> u8 {
     }
   }
 
-  // It's refused only for damage, a bad line or counts that differ, or if a read or a write fails.
+  // It's refused only for one pipe as both inputs, damage, a bad line or counts that differ, or if
+  // a read or a write fails.
   claim if fails Refused(_) {
-    packed.read_file(packed_file) failed packed.Damage(_)
+    refuse_if_one_pipe(packed_file, labels) failed _
+      or packed.read_file(packed_file) failed packed.Damage(_)
       or any packed.read_file(from) returned track {
         from == packed_file
           and (keyframes.read_file(labels, track.rate) failed BadLine(_)
@@ -240,15 +269,18 @@ fn print_moves(packed_file: Path, labels: Path) -> u8 {
   }
 
   claim if fails io.Error(_) {
-    packed.read_file(packed_file) failed io.Error(_)
+    io.stat failed _
+      or packed.read_file(packed_file) failed io.Error(_)
       or keyframes.read_file(labels) failed io.Error(_)
       or io.with_stdout failed _
   }
 
+  pipe_error = refuse_if_one_pipe(packed_file, labels)
   track = packed.read_file(packed_file) catch packed.Damage(damage) {
     fail Refused { message: "{packed_file}: {damage.message}" }
   }
 
+  if pipe_error is some(e) { fail e }
   originals = read_keyframes(labels, track.rate)
   if originals.size != track.times.size {
     count = originals.size.with_noun("keyframe", "keyframes")
