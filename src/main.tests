@@ -274,6 +274,25 @@ test "audit takes its rate from the packed file, and counts blank lines" with sc
   })
 }
 
+test "the closing count shows that an audit was clean at a rate that wasn't meant" with scenarios {
+  labels = file_of("00:00:40;01 00:00:40;02 00:00:41;10 00:00:50;20")
+  listed = """
+    line 2: 00:00:40;02 -> 00:00:40;01 (-1 frame)
+    line 3: 00:00:41;10 -> 00:00:41;11 (+1 frame)
+    line 4: 00:00:50;20 -> 00:00:50;19 (-1 frame)
+
+    """
+  with_tool(() => {
+    expect pack_and_audit(labels)
+      == CommandResult { stderr: "0 of 4 keyframes changed frame at 29.97 fps\n" }
+    expect pack_and_audit(labels, "--rate 59.94") == CommandResult {
+      exit_code: 1,
+      stdout: listed,
+      stderr: "3 of 4 keyframes changed frame at 59.94 fps\n",
+    }
+  })
+}
+
 test "a label that repeats is packed and listed each time" with scenarios {
   with_tool(() => {
     expect pack_and_audit("00:10:00;05\n00:10:00;05\n").stdout.lines() == [
