@@ -293,6 +293,28 @@ test "the closing count shows that an audit was clean at a rate that wasn't mean
   })
 }
 
+table RateChoice | option: Str    | fps: Str {
+  forgotten      | ""             | "29.97"
+  slow           | "--rate 29.97" | "29.97"
+  fast           | "--rate 59.94" | "59.94"
+}
+
+// These labels are good at both rates, so only the closing count can show which was used.
+test "every audit ends with its count and the rate that was packed" (
+  samples: List<Sample>,
+  choice: RateChoice,
+  has_starts: Bool,
+) with scenarios {
+  labels = samples.map(sample => sample.label).join("\n")
+  starts = if has_starts { "--starts labels.txt" } else { "" }
+  with_tool(() => {
+    audited = pack_and_audit(labels, "{choice.option} {starts}")
+    moved = audited.stdout.count("\n").with_commas()
+    total = samples.size.with_noun("keyframe", "keyframes")
+    expect audited.stderr == "{moved} of {total} changed frame at {choice.fps} fps\n"
+  })
+}
+
 test "a label that repeats is packed and listed each time" with scenarios {
   with_tool(() => {
     expect pack_and_audit("00:10:00;05\n00:10:00;05\n").stdout.lines() == [
