@@ -13,7 +13,7 @@ Build it with `stet build`, which writes tmp/main. Give it a text file with one 
     line 2: 01:00:45;10 -> 01:00:45;29 (+19 frames)
     line 3: 01:10:00;05 -> 01:10:00;00 (-5 frames)
     line 4: 19:00:00;00 -> infinity (too late for a 16-bit float)
-    4 of 4 keyframes changed frame
+    4 of 4 keyframes changed frame at 29.97 fps
 
 Those times were measured from midnight. To keep every frame, plan starts and pack with them:
 
@@ -24,7 +24,7 @@ Those times were measured from midnight. To keep every frame, plan starts and pa
     19:00:00;00
     $ tmp/main pack tmp/show.txt -o tmp/show.hfk --starts tmp/starts.txt
     $ tmp/main audit tmp/show.hfk tmp/show.txt
-    0 of 4 keyframes changed frame
+    0 of 4 keyframes changed frame at 29.97 fps
 
 For round starts, which are easier to type, add `--whole-seconds`:
 
@@ -33,7 +33,7 @@ For round starts, which are easier to type, add `--whole-seconds`:
     01:10:00;00
     19:00:00;00
 
-- The rate is 29.97 unless you give `plan` and `pack` the option `--rate 59.94`. `audit` reads the rate and the starts from the packed file.
+- The rate is 29.97 unless you give `plan` and `pack` the option `--rate 59.94`. `audit` reads the rate and the starts from the packed file, and its closing count ends with that rate. Check it, since labels may be good at both rates and move at just one.
 - `plan` takes the keyframes in time order, and makes a start of each that would move if it were measured from the start before. **This needn't give the fewest starts.**
 - With `--whole-seconds`, the start is that keyframe's label with its frames set to 00, and later keyframes are judged from there, so the plan may have more starts or fewer. If drop-frame counting skips that label, the start is the whole second before: `01:01:00;15` gives `01:00:59;00`.
 - You can also write the starts yourself, as labels in any order. A keyframe is measured from the latest start that's at or before it, or from `00:00:00;00` if there's none. It keeps that start until you pack again, even if you edit its label into another section.
@@ -99,7 +99,7 @@ The packed file:
 - The command line's files and options reach the right command, an option's second value is refused, and the command's result or failure becomes the exit code.
 - Labels that are rewritten during a command are taken as all old or all new, or are refused. A change is seen by the file's size and time, so one that keeps both is missed.
 - A huge line that's no label is refused without being read to its end (test/run.sh).
-- The messages on standard error are right, including the closing count and which of `pack`'s refusals comes first.
+- The messages on standard error are right, including the closing count, the rate that it names, and which of `pack`'s refusals comes first.
 - With no starts, the packed file is byte for byte what it was before there were starts. With starts, keyframes in time order take at most 2 bytes each, with 16 for each start and 48 besides.
 - `pack` and `audit` agree with a plain model on generated files without starts, including labels that were edited after packing. `plan` agrees with one on generated keyframes, with or without `--whole-seconds`.
 - The built program's packed file and report match a plain Python version's byte for byte, on every label of a day at both rates (test/whole_day.py). So does its plan for such a day, in order or shuffled, and its report on a shuffled sample of a day that's packed with starts (test/whole_day_starts.py). So does its plan on whole seconds, for a shuffled day and for the first second of every minute (test/whole_day_seconds.py).

@@ -290,7 +290,7 @@ fn print_moves(packed_file: Path, labels: Path) -> u8 {
 
   moves = audit.find_moves(originals, track)
   report.print_listing(originals, moves)
-  io.print_error(report.summary(moves.size, originals.size))
+  io.print_error(report.summary(moves.size, originals.size, track.rate))
   if moves.is_empty() { 0 } else { exit_moved }
 }
 

@@ -145,7 +145,7 @@ test "pack won't replace another file of labels, but replaces an empty file" wit
     expect run_command("audit empty.out b.txt") == CommandResult {
       exit_code: 1,
       stdout: "line 1: 01:00:01;01 -> 01:00:02;00 (+29 frames)\n",
-      stderr: "1 of 1 keyframe changed frame\n",
+      stderr: "1 of 1 keyframe changed frame at 29.97 fps\n",
     }
   })
 }
@@ -158,7 +158,7 @@ test "pack mends a damaged file that starts with HFKF, but not a shorter one" wi
     expect run_command("audit damaged.hfk a.txt") == CommandResult {
       exit_code: 1,
       stdout: "line 2: 00:10:00;05 -> 00:10:00;00 (-5 frames)\n",
-      stderr: "1 of 2 keyframes changed frame\n",
+      stderr: "1 of 2 keyframes changed frame at 29.97 fps\n",
     }
 
     write_file("short.hfk", "HFK")
@@ -251,16 +251,20 @@ test "audit lists the old and new labels, and exits with 1" with scenarios {
 
     """
   with_tool(() => {
-    expect pack_and_audit(show)
-      == CommandResult { exit_code: 1, stdout: listed, stderr: "3 of 4 keyframes changed frame\n" }
+    expect pack_and_audit(show) == CommandResult {
+      exit_code: 1,
+      stdout: listed,
+      stderr: "3 of 4 keyframes changed frame at 29.97 fps\n",
+    }
   })
 }
 
 test "audit exits with 0 if nothing moved" with scenarios {
   with_tool(() => {
     expect pack_and_audit("00:01:00;02\n")
-      == CommandResult { stderr: "0 of 1 keyframe changed frame\n" }
-    expect pack_and_audit("") == CommandResult { stderr: "0 of 0 keyframes changed frame\n" }
+      == CommandResult { stderr: "0 of 1 keyframe changed frame at 29.97 fps\n" }
+    expect pack_and_audit("")
+      == CommandResult { stderr: "0 of 0 keyframes changed frame at 29.97 fps\n" }
   })
 }
 
@@ -334,7 +338,7 @@ test "audit goes by the stored times, even if the labels were edited since" with
     expect run_command("audit then.hfk now.txt") == CommandResult {
       exit_code: 1,
       stdout: "line 1: 00:00:01;00 -> 00:00:02;00 (+30 frames)\n",
-      stderr: "1 of 2 keyframes changed frame\n",
+      stderr: "1 of 2 keyframes changed frame at 29.97 fps\n",
     }
   })
 }
@@ -384,10 +388,11 @@ test "both commands agree with a plain model" (rows: Rows, has_mark: Bool) with 
     expect packed_bits("stored.hfk") == rows.map(row => row.stored.bits)
 
     write_file("originals.txt", originals)
+    total = rows.size.with_noun("keyframe", "keyframes")
     expect run_command("audit stored.hfk originals.txt") == CommandResult {
       exit_code: if moved == 0 { 0 } else { 1 },
       stdout: listed,
-      stderr: "{moved} of {rows.size.with_noun("keyframe", "keyframes")} changed frame\n",
+      stderr: "{moved} of {total} changed frame at 29.97 fps\n",
     }
   })
 }
@@ -530,7 +535,7 @@ test "a show that's packed with its plan has no moves" with scenarios {
     _ = pack_with_starts(labels, starts, "--rate 59.94")
     expect run_command("plan labels.txt --rate 59.94") == CommandResult { stdout: starts }
     expect run_command("audit labels.hfk labels.txt")
-      == CommandResult { stderr: "0 of 8 keyframes changed frame\n" }
+      == CommandResult { stderr: "0 of 8 keyframes changed frame at 59.94 fps\n" }
   })
 }
 

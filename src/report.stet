@@ -98,8 +98,9 @@ pub fn print_starts(rate: Rate, starts: [Frame]) {
   )
 }
 
-pub fn summary(moved: Size, total: Size) -> Text {
-  "{moved.with_commas()} of {total.with_noun("keyframe", "keyframes")} changed frame"
+pub fn summary(moved: Size, total: Size, rate: Rate) -> Text {
+  count = total.with_noun("keyframe", "keyframes")
+  "{moved.with_commas()} of {count} changed frame at {rate} fps"
 }
 
-expect summary(1000, 2000) == "1,000 of 2,000 keyframes changed frame"
+expect summary(1000, 2000, :fps_59_94) == "1,000 of 2,000 keyframes changed frame at 59.94 fps"

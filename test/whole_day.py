@@ -68,7 +68,8 @@ def check_day(rate, per_second, dropped):
         for printed, wanted in zip(run.stdout, report, strict=True):
             assert printed == wanted, (printed, wanted)
             moved += 1
-        assert run.stderr.read() == f"{moved:,} of {len(labels):,} keyframes changed frame\n"
+        count = f"{moved:,} of {len(labels):,} keyframes changed frame at {rate} fps\n"
+        assert run.stderr.read() == count
     assert run.returncode == 1
 
 
