@@ -684,6 +684,14 @@ test "audit lists nothing if either file is at fault" with scenarios {
   })
 }
 
+test "an unknown rate is named, even if the checksum is wrong too" with scenarios {
+  with_tool(() => {
+    write_file("bad.hfk", concat(["HFKF", [1, 25, 4], [0; 19]]))
+    expect run_command("audit bad.hfk show.txt")
+      == refusal("bad.hfk: the file's frame rate is neither 29.97 nor 59.94")
+  })
+}
+
 test "a reader that goes away ends the audit or the plan with 141" with scenarios {
   arguments = each("audit show.hfk show.txt", "plan show.txt")
   with_tool(() => {

@@ -1,4 +1,5 @@
 import crc
+import system { FakeDisk }
 
 fn sample() -> Track {
   Track {
@@ -107,4 +108,31 @@ test "reading goes on to the end of a good file, and no further" {
   file = encode(each(sample(), sample_with_runs()))
   for size in 0..=file.size { expect could_start_file(file[..size]) }
   expect not could_start_file(file + [0])
+}
+
+with Fs, Disk, FileInfo, FileControl = FakeDisk.new()
+
+const large = 1_000_000
+
+// A file of this size that has zeros after its header.
+fn padded(header: [u8], size: Size) -> List<u8> {
+  var file = copy header
+  file.grow_to(size, 0)
+  file
+}
+
+fn header_of(version: u8, rate: u8, count: u64, run_count: u64) -> List<u8> {
+  concat(["HFKF", [version, rate], count.le_bytes(), run_count.le_bytes()])
+}
+
+test "a large file with a false header is refused after one read" {
+  (header, damage) = each(
+    (header_of(1, 30, u64.max_value(), 0), Damage.wrong_size),
+    (header_of(2, 30, 1, u64.max_value()), Damage.wrong_size),
+    (header_of(1, 25, (large - 18) / 2, 0), Damage.unknown_rate),
+  )
+
+  Fs.files["big"] = padded(header, large)
+  expect read_file("big") fails Damage(found) and found == damage
+  expect Disk.read_at_yielding.calls.size == 1
 }

@@ -169,6 +169,31 @@ expect_text err '/dev/stdin:1: expected a label'
 echo bad | expect_exit 2 "$PROGRAM" audit /dev/stdin loop
 expect_text err "isn't a packed keyframe file"
 
+# An unknown rate is refused without waiting for the rest, which here never comes.
+exec 4<> pipe
+printf 'HFKF\001\031' >&4
+expect_exit 2 timeout 10 "$PROGRAM" audit pipe show.txt
+expect_text err 'frame rate'
+exec 4>&-
+
+# A terabyte with a false count of keyframes or of runs is refused at once.
+most='\377\377\377\377\377\377\377\377'
+for header in "HFKF\001\036$most" "HFKF\002\036\001\0\0\0\0\0\0\0$most"; do
+  printf "$header" > huge.hfk
+  dd if=/dev/null of=huge.hfk bs=1048576 seek=1048576 2> err
+  expect_exit 2 timeout 5 "$PROGRAM" audit huge.hfk show.txt
+  expect_text err "its size doesn't match"
+  expect_exit 2 timeout 5 "$PROGRAM" audit /dev/stdin show.txt < huge.hfk
+  expect_text err "its size doesn't match"
+done
+rm huge.hfk
+
+# A good file is accepted from a pipe, wherever that pauses.
+for size in 5 6 14 18 21 22; do
+  { head -c $size two.hfk; sleep 0.1; tail -c +$((size + 1)) two.hfk; } |
+    expect_exit 0 "$PROGRAM" audit /dev/stdin show.txt
+done
+
 expect_exit 2 "$PROGRAM" pack missing -o show.hfk
 expect_text err 'no such file or folder'
 
