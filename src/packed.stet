@@ -219,6 +219,22 @@ pub fn read_file(path: Path) -> Track {
     wanted <= 18 or (size_in_header(input.buffered()) is some(size) and wanted <= size + 1)
   }
 
+  // It never reads or waits for more once a header has shown a rate that no good file has.
+  claim before io.Reader.fill(input, _) {
+    if input.buffered() is ['H', 'F', 'K', 'F', 1 | 2, rate, ..] { rate == 30 or rate == 60 }
+  }
+
+  // Past the longest header, it only reads on in an ordinary file that's the size the header gives.
+  claim before io.Reader.fill(input, _) {
+    input.buffered().size < 22 or any io.File.stat(opened) returned stat {
+      opened.name == path.display() and every contents: List<u8> {
+        if stat.kind == :file and io.holds(path.display(), contents) {
+          size_in_header(input.buffered()) == contents.size
+        }
+      }
+    }
+  }
+
   // A track is only returned if it's all that the file holds, and a good file is never refused.
   claim if succeeds { decode returned result }
   claim every contents: List<u8> {
