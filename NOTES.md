@@ -18,6 +18,7 @@ None.
 12. Planned starts come earliest first, none comes twice, and none is later than the keyframe that needed it.
 13. If `pack` succeeds and its output is an ordinary file, that file is exactly one whole packed file.
 14. No file or option value that I give is silently dropped.
+15. Every good packed file is accepted, from a pipe too, however many keyframes it has.
 
 ## Other rules
 - A keyframe belongs to the latest start that's at or before it, or to 00:00:00;00 if there's none. Its time is the real time from that start's frame to its own.
@@ -41,3 +42,4 @@ None.
 - An output that's a pipe or standard output is written in order, so a failure can leave part of it.
 - `audit` pairs labels with stored times by their order, and refuses files whose counts differ. A label that was edited after packing is compared with the stored time like any other, and that time keeps the start that it was packed with.
 - A packed file that has a NaN or a negative time, even -0, or a start that's outside the day, is refused as damaged.
+- A header's unknown rate is reported before a wrong size or checksum.

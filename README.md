@@ -46,6 +46,7 @@ For round starts, which are easier to type, add `--whole-seconds`:
 - If the output is an ordinary file that exists, by whatever name or link, `pack` replaces it only if it's empty or starts with `HFKF`, as a packed file does. Any other is refused and left as it was, and so is one whose start can't be read. No option forces it, so delete the file yourself. A pipe or a device is written without this check.
 - `pack` also refuses an ordinary file that has anything in it if standard output or standard error is redirected to it, as in `-o /dev/stdout >> show.hfk`. The message still goes to standard error, so with `2>> show.hfk` it's added to that file, which spoils it. `-o /dev/stdout > show.hfk` works, and so does a pipe.
 - These checks have two limits. A file is judged by its first four bytes alone, so a damaged packed file is replaced, and so is any other file that starts with `HFKF`. And a file that another program writes between the checks and the save isn't seen.
+- `audit` refuses a header with an unknown rate at once, and so it does an ordinary file whose size isn't what its header gives. **A pipe's size can't be known beforehand,** so one with a false count is read into memory until it ends or passes the size in its header. A file of the right size is read whole too, since there's no cap on the count of keyframes.
 - `audit` exits with 0 if no keyframe moved, and 1 if any did. `plan` exits with 0, even if it has no start to print. Every command exits with 2 for bad input or a file that can't be read, written or replaced, and with 141 if the reader of standard output goes away. `audit`'s closing count goes to standard error.
 
 The packed format is described at the top of src/packed.stet. Every label of a day at 59.94, which is 5.2 million keyframes, packs in about 0.3 s, and audits in about 0.5 s and 190 MB. Shuffled, it's planned in about 0.4 s, with or without `--whole-seconds`, and with every label as a start it packs in about 1.5 s and 260 MB. Keyframes that aren't in time order can take up to 14 bytes each, since a start is stored wherever the section changes.
@@ -72,7 +73,7 @@ Inputs:
 The packed file:
 - Decoding gives back just the rate, times and starts that were encoded. The decoder accepts only a file with the right header, size and checksum, and no file can crash it.
 - A good file is refused once any one byte is changed, or it's cut short or added to. Wider damage could happen to keep the same CRC-32.
-- Reading stops once a file turns out to have no header, or to be longer than its header says. A file that can be read is accepted if and only if the whole of it is good.
+- Reading stops once a file turns out to have no header, to have an unknown rate, or to be longer than its header says. It stops at the header if an ordinary file's size isn't what that gives. A file that can be read is accepted if and only if the whole of it is good.
 
 `audit`:
 - When it succeeds, it lists each keyframe that's read back on a different frame from its label, once and in order, and nothing else. Its result is 0 if there are none, and otherwise 1.
@@ -98,7 +99,7 @@ The packed file:
 - Each frame's time is stored as the nearest 16-bit float, and each bit pattern is read as IEEE 754 says. The tests try every frame of a day at both rates, and all 65,536 patterns. That a time never rounds to a NaN or a negative number, and that a finite one is read back in range, are also checked at run time.
 - The command line's files and options reach the right command, an option's second value is refused, and the command's result or failure becomes the exit code.
 - Labels that are rewritten during a command are taken as all old or all new, or are refused. A change is seen by the file's size and time, so one that keeps both is missed.
-- A huge line that's no label is refused without being read to its end (test/run.sh).
+- A huge line that's no label is refused without being read to its end, and a terabyte with a false header is refused at once (test/run.sh).
 - The messages on standard error are right, including the closing count, the rate that it names, and which of `pack`'s refusals comes first.
 - With no starts, the packed file is byte for byte what it was before there were starts. With starts, keyframes in time order take at most 2 bytes each, with 16 for each start and 48 besides.
 - `pack` and `audit` agree with a plain model on generated files without starts, including labels that were edited after packing. `plan` agrees with one on generated keyframes, with or without `--whole-seconds`.

@@ -151,12 +151,7 @@ pub fn decode(file: [u8]) -> Track fails Damage {
   run_count = (checksum_at - runs_at) / run_size
   if file.load_le32(checksum_at) != crc.crc32(0, file[..checksum_at]) { fail :wrong_checksum }
 
-  rate: Rate = match file[rate_at] {
-    30 => :fps_29_97
-    60 => :fps_59_94
-    else => fail :unknown_rate
-  }
-
+  rate = rate_of(file[rate_at]) else fail :unknown_rate
   times = decode_times(file, times_at, count) else fail :impossible_time
   runs = decode_runs(file, runs_at, run_count) else fail :impossible_run
   if runs.is_empty() != (file[version_at] == 1) { fail :impossible_run }
@@ -167,6 +162,12 @@ pub fn decode(file: [u8]) -> Track fails Damage {
 table header_size(version: u8) -> Size? {
   1    => 14
   2    => 22
+  else => none
+}
+
+table rate_of(byte: u8) -> Rate? {
+  30   => :fps_29_97
+  60   => :fps_59_94
   else => none
 }
 
@@ -212,7 +213,13 @@ fn decode_runs(file: [u8], at: Size, count: Size) -> List<Run>? {
 }
 
 pub fn read_file(path: Path) -> Track {
-  claim never uses files except [io.reader, io.Reader.fill]
+  claim never uses files except [
+    io.open,
+    io.File.stat,
+    io.File.size,
+    io.File.reader,
+    io.Reader.fill,
+  ]
 
   // Past the smallest packed file, it only reads on while it's inside the size that a header gives.
   claim before io.Reader.fill(input, wanted) {
@@ -245,17 +252,26 @@ pub fn read_file(path: Path) -> Track {
     if fails Damage(_) and io.holds(path.display(), contents) { not holds(contents, track) }
   }
 
-  claim if fails io.Error(_) { io.reader(path) failed _ or io.Reader.fill failed _ }
+  claim if fails io.Error(_) {
+    io.open(path) failed _
+      or io.File.stat failed _
+      or io.File.size failed _
+      or io.Reader.fill failed _
+  }
 
-  var input = io.reader(path), size = 0
-  while could_start_file(input.buffered()) and input.fill(size + 1) > size {
+  file = io.open(path)
+  file_size = if file.stat().kind == :file { some(file.size()) } else { none }
+  var input = file.reader()
+  loop {
     invariant input.name == path.display() and input.end == system.no_limit
-    invariant input.position() == 0 and size <= input.buffered().size
+    invariant input.position() == 0
     invariant every contents: List<u8> {
       if io.holds(path.display(), contents) { input.buffered().is_prefix_of(contents) }
     }
 
+    check_start(input.buffered(), file_size)
     size = input.buffered().size
+    if input.fill(size + 1) == size { break }
   }
 
   // If the file is a good one, all of it has been read.
@@ -268,16 +284,29 @@ pub fn read_file(path: Path) -> Track {
   decode(input.buffered())
 }
 
-// If this is false, `decode` refuses these bytes just as it would with any more after them.
-fn could_start_file(start: [u8]) -> Bool {
+// Refuses a file by as much of it as has been read, and by its size if that's known.
+fn check_start(start: [u8], file_size: Size?) fails Damage {
   claim every file: List<u8>, track: Track {
-    if holds(file, track) and start.is_prefix_of(file) { result }
+    if holds(file, track) and start.is_prefix_of(file) and (file_size else file.size) == file.size {
+      succeeds
+    }
   }
 
-  if start.size < min_file_size { return true }
-  start.starts_with(magic)
-    and header_size(start[version_at]) is some(times_at)
-    and start.size <= expected_size(start, times_at)
+  if has_unknown_rate(start) { fail :unknown_rate }
+  if start.size < min_file_size { return }
+  if not start.starts_with(magic) { fail :not_packed }
+  times_at = header_size(start[version_at]) else fail :unknown_version
+  if start.size < times_at { return }
+
+  expected = expected_size(start, times_at)
+  if start.size > expected or (file_size is some(size) and size != expected) { fail :wrong_size }
+}
+
+fn has_unknown_rate(start: [u8]) -> Bool {
+  start.size > rate_at
+    and start.starts_with(magic)
+    and header_size(start[version_at]) is not none
+    and rate_of(start[rate_at]) is none
 }
 
 // The size of a packed file that starts with these bytes, if they have its header. Until the count

@@ -106,8 +106,9 @@ test "impossible runs are refused even under a good checksum" {
 
 test "reading goes on to the end of a good file, and no further" {
   file = encode(each(sample(), sample_with_runs()))
-  for size in 0..=file.size { expect could_start_file(file[..size]) }
-  expect not could_start_file(file + [0])
+  file_size = each(none, some(file.size))
+  for size in 0..=file.size { check_start(file[..size], file_size) }
+  expect check_start(file + [0], file_size) fails :wrong_size
 }
 
 with Fs, Disk, FileInfo, FileControl = FakeDisk.new()
@@ -135,4 +136,15 @@ test "a large file with a false header is refused after one read" {
   Fs.files["big"] = padded(header, large)
   expect read_file("big") fails Damage(found) and found == damage
   expect Disk.read_at_yielding.calls.size == 1
+}
+
+// The first read takes 4,096 bytes, so it may hold just the good file.
+test "a good file is refused once it's added to, wherever a read ends" {
+  count = each(2038, 2039, 2040)
+  track = Track { rate: :fps_29_97, times: List.filled(count, sample().times[0]) }
+  Fs.files["good"] = encode(track)
+  expect read_file("good") == track
+
+  Fs.files["longer"] = encode(track) + [0]
+  expect read_file("longer") fails Damage.wrong_size
 }
