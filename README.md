@@ -46,7 +46,7 @@ For round starts, which are easier to type, add `--whole-seconds`:
 - If the output is an ordinary file that exists, by whatever name or link, `pack` replaces it only if it's empty or starts with `HFKF`, as a packed file does. Any other is refused and left as it was, and so is one whose start can't be read. No option forces it, so delete the file yourself. A pipe or a device is written without this check.
 - `pack` also refuses an ordinary file that has anything in it if standard output or standard error is redirected to it, as in `-o /dev/stdout >> show.hfk`. The message still goes to standard error, so with `2>> show.hfk` it's added to that file, which spoils it. `-o /dev/stdout > show.hfk` works, and so does a pipe.
 - These checks have two limits. A file is judged by its first four bytes alone, so a damaged packed file is replaced, and so is any other file that starts with `HFKF`. And a file that another program writes between the checks and the save isn't seen.
-- `audit` refuses a header with an unknown rate at once, and so it does an ordinary file whose size isn't what its header gives. **A pipe's size can't be known beforehand,** so one with a false count is read into memory until it ends or passes the size in its header. A file of the right size is read whole too, since there's no cap on the count of keyframes.
+- `audit` refuses a packed file at once if its header has an unknown rate, or if it's an ordinary file whose size isn't what its header gives. **A pipe's size can't be known beforehand,** so one with a false count is read into memory until it ends or passes the size in its header. A file of the right size is read whole too, since there's no cap on the count of keyframes.
 - `audit` exits with 0 if no keyframe moved, and 1 if any did. `plan` exits with 0, even if it has no start to print. Every command exits with 2 for bad input or a file that can't be read, written or replaced, and with 141 if the reader of standard output goes away. `audit`'s closing count goes to standard error.
 
 The packed format is described at the top of src/packed.stet. Every label of a day at 59.94, which is 5.2 million keyframes, packs in about 0.3 s, and audits in about 0.5 s and 190 MB. Shuffled, it's planned in about 0.4 s, with or without `--whole-seconds`, and with every label as a start it packs in about 1.5 s and 260 MB. Keyframes that aren't in time order can take up to 14 bytes each, since a start is stored wherever the section changes.

@@ -140,6 +140,14 @@ fn refuse_if_one_pipe(first: Path, second: Path) -> io.Error? {
 
 // The size of the ordinary file at this path, if standard output or error is redirected to it.
 fn redirected_size(path: Path) -> Int? {
+  claim if succeeds and result is some(size) {
+    (io.is_same_file(path, stdout_path) returned true
+        or io.is_same_file(path, stderr_path) returned true)
+      and any io.stat(at) returned some(found) {
+        at == path and found.kind == :file and found.size == size
+      }
+  }
+
   stat = try io.stat(path)
   if stat.kind != :file { return none }
   if io.is_same_file(path, stdout_path) or io.is_same_file(path, stderr_path) { return stat.size }
