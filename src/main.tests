@@ -259,6 +259,29 @@ test "audit lists the old and new labels, and exits with 1" with scenarios {
   })
 }
 
+test "audit lists an untidy file's keyframes by line, even repeats" with scenarios {
+  labels = "\u{feff} 00:28:59;29\t\r\n\r\n18:12:00;02\r\n \r\n18:12:00;03\r\n"
+    + "00:00:01;00\r\n00:28:59;29"
+  listed = """
+    line 1: 00:28:59;29 -> 00:29:00;02 (+1 frame)
+    line 3: 18:12:00;02 -> 18:11:44;01 (-479 frames)
+    line 5: 18:12:00;03 -> infinity (too late for a 16-bit float)
+    line 7: 00:28:59;29 -> 00:29:00;02 (+1 frame)
+
+    """
+  with_tool(() => {
+    expect pack_and_audit(labels) == CommandResult {
+      exit_code: 1,
+      stdout: listed,
+      stderr: "4 of 5 keyframes changed frame at 29.97 fps\n",
+    }
+
+    write_file("short.txt", "01:00:01;01\n")
+    expect run_command("audit labels.hfk short.txt")
+      == refusal("short.txt has 1 keyframe, but labels.hfk has 5")
+  })
+}
+
 test "audit exits with 0 if nothing moved" with scenarios {
   with_tool(() => {
     expect pack_and_audit("00:01:00;02\n")
@@ -471,8 +494,10 @@ table Fault        | arguments: Str                        | message: Str {
   out_is_both      | "bad -o bad --starts bad"             | "--out would overwrite the labels"
   out_is_starts    | "bad -o ./worse --starts worse"       | "--out would overwrite the starts"
   out_is_no_starts | "show.txt -o empty --starts empty"    | "--out would overwrite the starts"
+  bad_and_starts   | "bad -o empty --starts ./empty"       | "--out would overwrite the starts"
   looped_labels    | "loop -o notes --starts notes"        | "--out would overwrite the starts"
   bad_labels       | "bad -o notes --starts worse"         | "bad:1: {skips}"
+  non_drop_labels  | "non_drop -o notes --starts bad"      | "non_drop:2: {not_drop_frame}"
   missing_labels   | "x -o notes --starts worse"           | "x: no such file or folder"
   bad_and_looped   | "bad -o notes --starts loop"          | "bad:1: {skips}"
   bad_starts       | "show.txt -o notes --starts worse"    | "worse:2: {skips}"
@@ -484,6 +509,7 @@ table Fault        | arguments: Str                        | message: Str {
 }
 
 const skips = "drop-frame counting skips this label"
+const not_drop_frame = "this label isn't drop-frame, which has a semicolon before the frames"
 const invalid = "the path or the operation is invalid"
 const not_replaced = "won't replace a file that isn't a packed keyframe file"
 
@@ -492,6 +518,7 @@ test "pack reports the first of its refusals, and changes no file" with scenario
   with_tool(() => {
     write_file("bad", "00:01:00;00\n")
     write_file("worse", "\n00:01:00;00\n")
+    write_file("non_drop", "01:00:01;01\n01:00:02:00\n")
     write_file("notes", "keep me\n")
     write_file("empty", "")
     main_host().run_function(() => file_details.make_symlink("loop", "loop"))
@@ -684,11 +711,22 @@ test "audit lists nothing if either file is at fault" with scenarios {
   })
 }
 
-test "an unknown rate is named, even if the checksum is wrong too" with scenarios {
+test "a packed file is refused for the first thing that's wrong with it" with scenarios {
+  version = "the file is of a version that this program can't read"
+  rate = "the file's frame rate is neither 29.97 nor 59.94"
+  size = "the file is cut short, or its size doesn't match its count of keyframes"
+  checksum = "the file is damaged: its checksum doesn't match"
+  (file, message) = each(
+    (concat(["HFKF", [3, 25], [0; 12]]), version),
+    (concat(["HFKF", [3, 25], [0; 11]]), size),  // It's smaller than any packed file.
+    (concat(["HFKF", [2, 25]]), rate),
+    (concat(["HFKF", [1, 25, 4], [0; 19]]), rate),
+    (concat(["HFKF", [1, 30, 1], [0; 7], [0x09, 0x6B], [0; 4]]), checksum),
+  )
+
   with_tool(() => {
-    write_file("bad.hfk", concat(["HFKF", [1, 25, 4], [0; 19]]))
-    expect run_command("audit bad.hfk show.txt")
-      == refusal("bad.hfk: the file's frame rate is neither 29.97 nor 59.94")
+    write_file("bad.hfk", file)
+    expect run_command("audit bad.hfk show.txt") == refusal("bad.hfk: {message}")
   })
 }
 
