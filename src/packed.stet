@@ -139,24 +139,41 @@ pub fn decode(file: [u8]) -> Track fails Damage {
     if holds(file, track) { succeeds and result == track }
   }
 
-  if not file.starts_with(magic) { fail :not_packed }
-  if file.size < min_file_size { fail :wrong_size }
-  times_at = header_size(file[version_at]) else fail :unknown_version
+  header = parse_header(file) else fail :wrong_size
 
   // The counts are first compared with the file's size, so a false one can't fill memory.
-  if file.size != expected_size(file, times_at) { fail :wrong_size }
-  count = Size(file.load_le64(count_at))
-  runs_at = times_at + 2 * count
+  if file.size != header.file_size() { fail :wrong_size }
   checksum_at = file.size - checksum_size
-  run_count = (checksum_at - runs_at) / run_size
   if file.load_le32(checksum_at) != crc.crc32(0, file[..checksum_at]) { fail :wrong_checksum }
 
-  rate = rate_of(file[rate_at]) else fail :unknown_rate
-  times = decode_times(file, times_at, count) else fail :impossible_time
-  runs = decode_runs(file, runs_at, run_count) else fail :impossible_run
+  times = decode_times(file, header.size, Size(header.count)) else fail :impossible_time
+  runs_at = header.size + 2 * times.size
+  runs = decode_runs(file, runs_at, Size(header.run_count)) else fail :impossible_run
   if runs.is_empty() != (file[version_at] == 1) { fail :impossible_run }
-  if not runs_fit(runs, rate, times.size) { fail :impossible_run }
-  Track { rate, times, runs }
+  if not runs_fit(runs, header.rate, times.size) { fail :impossible_run }
+  Track { rate: header.rate, times, runs }
+}
+
+// What a file says of itself, which may be false. `size` is that of the header alone.
+data Header { size: Size, rate: Rate, count: u64, run_count: u64 }
+
+fn Header.file_size(self) -> i128 {
+  2 * i128(@count) + run_size * i128(@run_count) + @size + checksum_size
+}
+
+// `head` is a file's first bytes, or all of them. Returns none if they're too few to judge. Only
+// the magic and the rate are judged in fewer bytes than the smallest packed file has.
+fn parse_header(head: [u8]) -> Header? fails Damage {
+  if not head.starts_with(magic) { fail :not_packed }
+  size = header_size(try head.get(version_at)) else {
+    if head.size < min_file_size { return none }
+    fail :unknown_version
+  }
+
+  rate = rate_of(try head.get(rate_at)) else fail :unknown_rate
+  if head.size < max(size, min_file_size) { return none }
+  run_count = head[..size].le64(run_count_at) else 0
+  Header { size, rate, count: head.load_le64(count_at), run_count }
 }
 
 table header_size(version: u8) -> Size? {
@@ -169,15 +186,6 @@ table rate_of(byte: u8) -> Rate? {
   30   => :fps_29_97
   60   => :fps_59_94
   else => none
-}
-
-// The size of a packed file that starts with these bytes. It counts no runs until it has the whole
-// header, which is `times_at` bytes.
-fn expected_size(start: [u8], times_at: Size) -> i128 {
-  require start.size >= min_file_size
-
-  run_count = start.first_items(times_at).le64(run_count_at) else 0
-  2 * i128(start.load_le64(count_at)) + run_size * i128(run_count) + times_at + checksum_size
 }
 
 fn decode_times(file: [u8], at: Size, count: Size) -> List<StoredTime>? {
@@ -269,7 +277,7 @@ pub fn read_file(path: Path) -> Track {
       if io.holds(path.display(), contents) { input.buffered().is_prefix_of(contents) }
     }
 
-    check_start(input.buffered(), file_size)
+    check_head(input.buffered(), file_size)
     size = input.buffered().size
     if input.fill(size + 1) == size { break }
   }
@@ -285,37 +293,27 @@ pub fn read_file(path: Path) -> Track {
 }
 
 // Refuses a file by as much of it as has been read, and by its size if that's known.
-fn check_start(start: [u8], file_size: Size?) fails Damage {
+fn check_head(head: [u8], file_size: Size?) fails Damage {
   claim every file: List<u8>, track: Track {
-    if holds(file, track) and start.is_prefix_of(file) and (file_size else file.size) == file.size {
+    if holds(file, track) and head.is_prefix_of(file) and (file_size else file.size) == file.size {
       succeeds
     }
   }
 
-  if has_unknown_rate(start) { fail :unknown_rate }
-  if start.size < min_file_size { return }
-  if not start.starts_with(magic) { fail :not_packed }
-  times_at = header_size(start[version_at]) else fail :unknown_version
-  if start.size < times_at { return }
-
-  expected = expected_size(start, times_at)
-  if start.size > expected or (file_size is some(size) and size != expected) { fail :wrong_size }
-}
-
-fn has_unknown_rate(start: [u8]) -> Bool {
-  start.size > rate_at
-    and start.starts_with(magic)
-    and header_size(start[version_at]) is not none
-    and rate_of(start[rate_at]) is none
+  // A file without the magic is read on until it ends or is as long as the smallest packed file.
+  if head.size < min_file_size and not head.starts_with(magic) { return }
+  header = parse_header(head) else return
+  expected = header.file_size()
+  if head.size > expected or (file_size is some(size) and size != expected) { fail :wrong_size }
 }
 
 // The size of a packed file that starts with these bytes, if they have its header. Until the count
 // of runs has been read, it's the least that the size could be.
-spec fn size_in_header(start: [u8]) -> Int? {
-  if start.size < 14 or start[..4] != "HFKF".bytes { return none }
-  match start[4] {
-    1 => 18 + 2 * start.load_le64(6)
-    2 => 26 + 2 * start.load_le64(6) + 12 * (start.le64(14) else 0)
+spec fn size_in_header(head: [u8]) -> Int? {
+  if head.size < 14 or head[..4] != "HFKF".bytes { return none }
+  match head[4] {
+    1 => 18 + 2 * head.load_le64(6)
+    2 => 26 + 2 * head.load_le64(6) + 12 * (head.le64(14) else 0)
     else => none
   }
 }
@@ -344,7 +342,7 @@ pub fn may_replace(path: Path) -> Bool {
 
   stat = io.stat(path) else return true
   if stat.kind != :file or stat.size == 0 { return true }
-  io.open(path).read_exact(0, magic.size) is some(start) and start == magic.bytes
+  io.open(path).read_exact(0, magic.size) is some(head) and head == magic.bytes
 }
 
 // Whether the path was seen to lead to nothing, to an empty file or to something that isn't a file.

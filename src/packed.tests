@@ -75,7 +75,7 @@ test "a change to any one byte is refused" {
       expected: Damage = match at {
         0..=3 => :not_packed
         4 => if damaged[4] is 1 | 2 { :wrong_size } else { :unknown_version }
-        5 => :wrong_checksum
+        5 => if damaged[5] == 60 { :wrong_checksum } else { :unknown_rate }
         else => if at < header_end { :wrong_size } else { :wrong_checksum }
       }
 
@@ -107,8 +107,8 @@ test "impossible runs are refused even under a good checksum" {
 test "reading goes on to the end of a good file, and no further" {
   file = encode(each(sample(), sample_with_runs()))
   file_size = each(none, some(file.size))
-  for size in 0..=file.size { check_start(file[..size], file_size) }
-  expect check_start(file + [0], file_size) fails :wrong_size
+  for size in 0..=file.size { check_head(file[..size], file_size) }
+  expect check_head(file + [0], file_size) fails :wrong_size
 }
 
 with Fs, Disk, FileInfo, FileControl = FakeDisk.new()
