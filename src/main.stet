@@ -7,7 +7,9 @@ import io
 import system
 import ./audit
 import ./keyframes { BadLine, Keyframe }
+import ./output { Output }
 import ./packed
+import ./refusal { Refused }
 import ./report
 import ./sections
 import ./timecode { Frame, Rate }
@@ -16,20 +18,20 @@ import ./timecode { Frame, Rate }
 claim never uses files except [
   packed.read_file,
   keyframes.read_file,
-  packed.may_replace,
+  output.is_disposable,
   io.stat,
   io.is_same_file,
   io.save_or_print,
 ]
 
 // `pack` is the only way to change a file, and it only saves one whole.
-claim never uses io.save_or_print except [save]
-claim never uses save except [pack]
+claim never uses io.save_or_print except [output.write]
+claim never uses output.write except [pack]
 
 // Nothing is saved over a file that has something in it, unless that starts as a packed file does.
 claim before io.save_or_print(to, _) {
   to is some(out)
-    and (packed.has_nothing_to_lose(out) or every contents: List<u8> {
+    and (output.has_nothing_to_lose(out) or every contents: List<u8> {
       if io.holds(out.display(), contents) { contents.starts_with("HFKF") }
     })
 }
@@ -37,9 +39,9 @@ claim before io.save_or_print(to, _) {
 // Nor is it saved over if a standard stream leads to it, since a stream doesn't replace its file.
 claim before io.save_or_print(to, _) {
   to is some(out)
-    and (packed.has_nothing_to_lose(out)
-      or (io.is_same_file(out, stdout_path) returned false
-        and io.is_same_file(out, stderr_path) returned false))
+    and (output.has_nothing_to_lose(out)
+      or (io.is_same_file(out, output.stdout_path) returned false
+        and io.is_same_file(out, output.stderr_path) returned false))
 }
 
 // Reading a pipe uses it up, so no input is read from the same pipe as an earlier one.
@@ -65,9 +67,6 @@ spec fn are_not_one_pipe(first: Path, second: Path) -> Bool {
 spec fn is_one_pipe(a: io.Stat, b: io.Stat) -> Bool {
   a.kind == :pipe and a.device == b.device and a.inode == b.inode
 }
-
-const stdout_path: Path = "/dev/stdout"
-const stderr_path: Path = "/dev/stderr"
 
 // These follow diff.
 const exit_moved: u8 = 1
@@ -98,9 +97,6 @@ data PlanOptions {
 
 PlanOptions is cli.Cli { rate as "--rate FPS" }
 
-// Input that the program won't work on.
-type Refused { message: Text }
-
 fn read_keyframes(path: Path, rate: Rate) -> List<Keyframe> {
   keyframes.read_file(path, rate) catch BadLine(bad) {
     fail Refused { message: "{path}:{bad.line}: {bad.problem.message}" }
@@ -110,13 +106,6 @@ fn read_keyframes(path: Path, rate: Rate) -> List<Keyframe> {
 fn read_starts(starts: Path?, rate: Rate) -> List<Frame> {
   path = starts else return []
   keyframes.frames_of(read_keyframes(path, rate))
-}
-
-// Refuses an output that's this input. If the system can't tell, it returns the reason.
-fn refuse_if_output(input: Path, out: Path, what: Str) -> io.Error? {
-  is_same = io.is_same_file(input, out) catch e { return e }
-  if is_same { fail Refused { message: "--out would overwrite the {what}" } }
-  none
 }
 
 // Refuses one pipe as both inputs. If the system can't tell, it returns the reason, which belongs
@@ -138,22 +127,6 @@ fn refuse_if_one_pipe(first: Path, second: Path) -> io.Error? {
   none
 }
 
-// The size of the ordinary file at this path, if standard output or error is redirected to it.
-fn redirected_size(path: Path) -> Int? {
-  claim if succeeds and result is some(size) {
-    (io.is_same_file(path, stdout_path) returned true
-        or io.is_same_file(path, stderr_path) returned true)
-      and any io.stat(at) returned some(found) {
-        at == path and found.kind == :file and found.size == size
-      }
-  }
-
-  stat = try io.stat(path)
-  if stat.kind != :file { return none }
-  if io.is_same_file(path, stdout_path) or io.is_same_file(path, stderr_path) { return stat.size }
-  none
-}
-
 fn pack(labels: Path, starts: Path?, out: Path, rate: Rate) -> u8 {
   // Nothing is written over the labels or the starts, or until all of them have been accepted.
   claim before io.save_or_print(to, _) {
@@ -166,7 +139,7 @@ fn pack(labels: Path, starts: Path?, out: Path, rate: Rate) -> u8 {
   }
 
   // What's saved is a packed file of these labels' times from these starts, at this rate.
-  claim before save(_, file) {
+  claim before output.write(_, file) {
     any packed.encode(track) returned _ {
       packed.holds(file, track)
         and track.rate == rate
@@ -196,47 +169,21 @@ fn pack(labels: Path, starts: Path?, out: Path, rate: Rate) -> u8 {
           or refuse_if_one_pipe(labels, path) failed _
           or keyframes.read_file(path, rate) failed _))
       or io.stat failed _
-      or any redirected_size(path) returned some(size) {
-        path == out and size != 0 and every save(_, file) returned _ { size > file.size }
+      or any output.redirected_size(path) returned some(size) {
+        path == out and size != 0 and every output.write(_, file) returned _ { size > file.size }
       }
-      or packed.may_replace(out) returned false
-      or packed.may_replace(out) failed _
+      or output.is_disposable(out) returned false
+      or output.is_disposable(out) failed _
       or io.save_or_print failed _
   }
 
-  labels_error = refuse_if_output(labels, out, "labels")
-  starts_error = if starts is some(path) { refuse_if_output(path, out, "starts") } else { none }
+  target = Output(out, labels, starts)
   pipe_error = if starts is some(path) { refuse_if_one_pipe(labels, path) } else { none }
   originals = read_keyframes(labels, rate)
   if pipe_error is some(e) { fail e }
-  track = keyframes.to_track(rate, originals, read_starts(starts, rate))
-
-  // Reported any sooner, a path that can't be looked at would hide the refusals that come first.
-  if (labels_error else starts_error) is some(e) { fail e }
-  redirected = redirected_size(out)
-  if redirected is some(size) and size != 0 {
-    fail Refused {
-      message: "{out}: won't replace a file that standard output or error is redirected to",
-    }
-  }
-
-  if not packed.may_replace(out) {
-    fail Refused { message: "{out}: won't replace a file that isn't a packed keyframe file" }
-  }
-
-  file = packed.encode(track)
-  save(out, file)
-
-  // A stream writes at its own position, which is past the end if its file has been emptied.
-  if redirected is not none and redirected_size(out) is some(size) and size > file.size {
-    fail Refused { message: "{out}: the packed file wasn't written at the start of this file" }
-  }
-
+  target.save(keyframes.to_track(rate, originals, read_starts(starts, rate)))
   0
 }
-
-// This is a function so that a claim can name the bytes, which it can't do inside a closure.
-fn save(out: Path, file: [u8]) { io.save_or_print(out, add => add(file)) }
 
 fn print_moves(packed_file: Path, labels: Path) -> u8 {
   // Nothing is listed until both files have been accepted whole.

@@ -20,7 +20,7 @@ import system
 import ./stored_time { StoredTime }
 import ./timecode { Frame, Rate }
 
-const magic = "HFKF"
+pub const magic = "HFKF"
 const version_at = 4
 const rate_at = 5
 const count_at = 6
@@ -315,40 +315,6 @@ spec fn size_in_header(head: [u8]) -> Int? {
     1 => 18 + 2 * head.load_le64(6)
     2 => 26 + 2 * head.load_le64(6) + 12 * (head.le64(14) else 0)
     else => none
-  }
-}
-
-// Whether a save to this path would lose nothing but a packed file, which can be made again.
-pub fn may_replace(path: Path) -> Bool {
-  claim never uses files except [io.stat, io.open, io.File.read_exact]
-
-  // It never opens a pipe or a device, and reads only the first four bytes of a file.
-  claim before io.open(opened) {
-    opened == path and last io.stat(path) returned some(stat) and stat.kind == :file
-  }
-
-  claim before io.File.read_exact(_, at, size) { at == 0 and size == 4 }
-
-  // An earlier packed file can always be replaced, if it can be read.
-  claim every contents: List<u8> {
-    if succeeds and io.holds(path.display(), contents) {
-      result == (has_nothing_to_lose(path) or contents.starts_with("HFKF"))
-    }
-  }
-
-  claim if fails {
-    io.stat(path) failed _ or io.open(path) failed _ or io.File.read_exact failed _
-  }
-
-  stat = io.stat(path) else return true
-  if stat.kind != :file or stat.size == 0 { return true }
-  io.open(path).read_exact(0, magic.size) is some(head) and head == magic.bytes
-}
-
-// Whether the path was seen to lead to nothing, to an empty file or to something that isn't a file.
-pub spec fn has_nothing_to_lose(path: Path) -> Bool {
-  any io.stat(at) returned found {
-    at == path and if found is some(stat) { stat.kind != :file or stat.size == 0 }
   }
 }
 
