@@ -8,11 +8,12 @@ import system
 import ./audit
 import ./keyframes { BadLine, Keyframe }
 import ./output { Output }
-import ./packed
+import ./packed { Track }
 import ./refusal { Refused }
 import ./report
+import ./second_input { SecondInput, is_one_pipe }
 import ./sections
-import ./timecode { Frame, Rate }
+import ./timecode { Rate }
 
 // Files are only read by these, so their claims cover every input.
 claim never uses files except [
@@ -64,10 +65,6 @@ spec fn are_not_one_pipe(first: Path, second: Path) -> Bool {
   }
 }
 
-spec fn is_one_pipe(a: io.Stat, b: io.Stat) -> Bool {
-  a.kind == :pipe and a.device == b.device and a.inode == b.inode
-}
-
 // These follow diff.
 const exit_moved: u8 = 1
 const exit_trouble: u8 = 2
@@ -103,28 +100,13 @@ fn read_keyframes(path: Path, rate: Rate) -> List<Keyframe> {
   }
 }
 
-fn read_starts(starts: Path?, rate: Rate) -> List<Frame> {
-  path = starts else return []
-  keyframes.frames_of(read_keyframes(path, rate))
-}
-
-// Refuses one pipe as both inputs. If the system can't tell, it returns the reason, which belongs
-// after any fault in the first input.
-fn refuse_if_one_pipe(first: Path, second: Path) -> io.Error? {
-  claim if fails {
-    any io.stat(first_at) returned some(a) {
-      any io.stat(second_at) returned some(b) {
-        first_at == first and second_at == second and is_one_pipe(a, b)
-      }
-    }
-  }
-
-  stats = (io.stat(first), io.stat(second)) catch e { return e }
-  if stats is (some(a), some(b)) and a.kind == :pipe and a.is_same_file(b) {
-    fail Refused { message: "{first} and {second} are the same pipe, which can't be read twice" }
-  }
-
-  none
+// Reads the labels and then any starts, and measures each keyframe's time from its start.
+fn read_track(labels: Path, starts: Path?, rate: Rate) -> Track {
+  path = starts else return keyframes.to_track(rate, read_keyframes(labels, rate), [])
+  starts_input = SecondInput(labels, path)
+  originals = read_keyframes(labels, rate)
+  start_frames = keyframes.frames_of(read_keyframes(starts_input.path(), rate))
+  keyframes.to_track(rate, originals, start_frames)
 }
 
 fn pack(labels: Path, starts: Path?, out: Path, rate: Rate) -> u8 {
@@ -166,7 +148,7 @@ fn pack(labels: Path, starts: Path?, out: Path, rate: Rate) -> u8 {
       or keyframes.read_file(labels, rate) failed _
       or (starts is some(path)
         and (io.is_same_file(path, out) returned true
-          or refuse_if_one_pipe(labels, path) failed _
+          or SecondInput.new(labels, path) failed _
           or keyframes.read_file(path, rate) failed _))
       or io.stat failed _
       or any output.redirected_size(path) returned some(size) {
@@ -177,11 +159,10 @@ fn pack(labels: Path, starts: Path?, out: Path, rate: Rate) -> u8 {
       or io.save_or_print failed _
   }
 
-  target = Output(out, labels, starts)
-  pipe_error = if starts is some(path) { refuse_if_one_pipe(labels, path) } else { none }
-  originals = read_keyframes(labels, rate)
-  if pipe_error is some(e) { fail e }
-  target.save(keyframes.to_track(rate, originals, read_starts(starts, rate)))
+  // The refusals come in this order.
+  target = Output(out, labels, starts)      // The output is the labels, or the starts.
+  track = read_track(labels, starts, rate)  // The inputs are one pipe, or one of them is bad.
+  target.save(track)                        // The output can't be replaced.
   0
 }
 
@@ -212,7 +193,7 @@ fn print_moves(packed_file: Path, labels: Path) -> u8 {
   // It's refused only for one pipe as both inputs, damage, a bad line or counts that differ, or if
   // a read or a write fails.
   claim if fails Refused(_) {
-    refuse_if_one_pipe(packed_file, labels) failed _
+    SecondInput.new(packed_file, labels) failed _
       or packed.read_file(packed_file) failed packed.Damage(_)
       or any packed.read_file(from) returned track {
         from == packed_file
@@ -230,13 +211,12 @@ fn print_moves(packed_file: Path, labels: Path) -> u8 {
       or io.with_stdout failed _
   }
 
-  pipe_error = refuse_if_one_pipe(packed_file, labels)
+  labels_input = SecondInput(packed_file, labels)
   track = packed.read_file(packed_file) catch packed.Damage(damage) {
     fail Refused { message: "{packed_file}: {damage.message}" }
   }
 
-  if pipe_error is some(e) { fail e }
-  originals = read_keyframes(labels, track.rate)
+  originals = read_keyframes(labels_input.path(), track.rate)
   if originals.size != track.times.size {
     count = originals.size.with_noun("keyframe", "keyframes")
     stored = track.times.size.with_commas()
