@@ -1,4 +1,5 @@
-// The editor's original keyframes, which come from a text file with one label on each line.
+// The editor's original keyframes: how they're read from a text file with one label on each line,
+// and how they become a track of stored times, each measured from its section's start.
 
 must only panic explicitly
 

@@ -64,7 +64,7 @@ pub fn read_short_line(edit input: io.Reader, edit text: List<u8>, max_size: Siz
       if is_reading(old input, contents) {
         input.position() <= contents.size
           and (every i in first..input.position() { contents[i] != '\n' })
-          and is_kept(text, contents[first..input.position()], max_size)
+          and is_shortened_line(text, contents[first..input.position()], max_size)
       }
     }
 
@@ -84,7 +84,7 @@ pub fn read_short_line(edit input: io.Reader, edit text: List<u8>, max_size: Siz
 
 // Whether `text` is the first `max_size` bytes after the line's indent, and the rest is white
 // space.
-spec fn is_kept(text: [u8], line: [u8], max_size: Int) -> Bool {
+spec fn is_shortened_line(text: [u8], line: [u8], max_size: Int) -> Bool {
   indent = indent_of(line)
   text.size == min(max_size, line.size - indent)
     and text == line[indent..indent + text.size]

@@ -27,7 +27,7 @@ claim never uses files except [
 
 // `pack` is the only way to change a file, and it only saves one whole.
 claim never uses io.save_or_print except [output.write]
-claim never uses output.write except [pack]
+claim never uses output.write except [run_pack]
 
 // Nothing is saved over a file that has something in it, unless that starts as a packed file does.
 claim before io.save_or_print(to, _) {
@@ -109,7 +109,7 @@ fn read_track(labels: Path, starts: Path?, rate: Rate) -> Track {
   keyframes.to_track(rate, originals, start_frames)
 }
 
-fn pack(labels: Path, starts: Path?, out: Path, rate: Rate) -> u8 {
+fn run_pack(labels: Path, starts: Path?, out: Path, rate: Rate) -> u8 {
   // Nothing is written over the labels or the starts, or until all of them have been accepted.
   claim before io.save_or_print(to, _) {
     to == some(out)
@@ -166,7 +166,7 @@ fn pack(labels: Path, starts: Path?, out: Path, rate: Rate) -> u8 {
   0
 }
 
-fn print_moves(packed_file: Path, labels: Path) -> u8 {
+fn run_audit(packed_file: Path, labels: Path) -> u8 {
   // Nothing is listed until both files have been accepted whole.
   claim never uses Stdout except [report.print_listing]
   claim before report.print_listing(_, _) {
@@ -229,7 +229,7 @@ fn print_moves(packed_file: Path, labels: Path) -> u8 {
   if moves.is_empty() { 0 } else { exit_moved }
 }
 
-fn print_plan(labels: Path, rate: Rate, whole_seconds: Bool) -> u8 {
+fn run_plan(labels: Path, rate: Rate, whole_seconds: Bool) -> u8 {
   // It changes no file, and prints nothing until all of the labels have been accepted.
   claim never uses files except [files.read]
   claim never uses Stdout except [report.print_starts]
@@ -255,9 +255,9 @@ fn print_plan(labels: Path, rate: Rate, whole_seconds: Bool) -> u8 {
 fn run(command: Command) -> u8 {
   match command {
     :pack(labels, options) =>
-      pack(labels.path(), options.starts?.path(), options.out.path(), options.rate)
-    :audit(packed_file, labels) => print_moves(packed_file.path(), labels.path())
-    :plan(labels, options) => print_plan(labels.path(), options.rate, options.whole_seconds)
+      run_pack(labels.path(), options.starts?.path(), options.out.path(), options.rate)
+    :audit(packed_file, labels) => run_audit(packed_file.path(), labels.path())
+    :plan(labels, options) => run_plan(labels.path(), options.rate, options.whole_seconds)
   }
 }
 

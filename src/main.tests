@@ -92,7 +92,7 @@ table BadText | text: Str                  | problem: timecode.Problem {
 }
 
 // The other lines match show.hfk, so an audit that passed over the bad one would list something.
-test "a line that isn't one label stops both commands, even as the last line" with scenarios {
+test "a line that isn't one label stops pack and audit, even as the last line" with scenarios {
   bad = each(BadText.all)
   ending = each("", "\n", "\nanother bad line\n")
   with_tool(() => {
@@ -393,7 +393,7 @@ fn plain_change(row: Row) -> Text? {
   "{landing.label} ({sign}{shift} {if shift.abs() == 1 { "frame" } else { "frames" }})"
 }
 
-test "both commands agree with a plain model" (rows: Rows, has_mark: Bool) with scenarios {
+test "pack and audit agree with a plain model" (rows: Rows, has_mark: Bool) with scenarios {
   var stored: Text = if has_mark { "\u{feff}" } else { "" }
   var originals = copy stored, listed = "", moved = 0
   for row in rows {

@@ -21,7 +21,7 @@ pub fn start_for(frame: Frame, starts: [Frame]) -> Frame {
 }
 
 // Whether a keyframe that's this many frames after its start is read back on its own frame.
-pub fn keeps_frame(rate: Rate, offset: Frame) -> Bool {
+pub fn survives_rounding(rate: Rate, offset: Frame) -> Bool {
   StoredTime.of_frame(rate, offset).frame(rate) == offset
 }
 
@@ -30,30 +30,30 @@ const max_lead = 120
 
 const leads: List<Frame> = List.filled_by(max_lead, lead => lead)
 
-fn is_kept_at_both_rates(offset: Frame) -> Bool {
-  keeps_frame(:fps_29_97, offset) and keeps_frame(:fps_59_94, offset)
+fn survives_at_both_rates(offset: Frame) -> Bool {
+  survives_rounding(:fps_29_97, offset) and survives_rounding(:fps_59_94, offset)
 }
 
 // The prover can't follow a rounding, so the build works this out.
-const kept_leads = leads.filter(is_kept_at_both_rates)
+const surviving_leads = leads.filter(survives_at_both_rates)
 
 proof fn no_move_near_start(rate: Rate) {
-  claim every offset in 0..max_lead { keeps_frame(rate, offset) }
+  claim every offset in 0..max_lead { survives_rounding(rate, offset) }
 
   // This brings in what the build found.
-  prove every offset in 0..max_lead { kept_leads.has(offset) }
-  prove kept_leads == leads.filter(is_kept_at_both_rates)
-  prove every offset in kept_leads { is_kept_at_both_rates(offset) }
+  prove every offset in 0..max_lead { surviving_leads.has(offset) }
+  prove surviving_leads == leads.filter(survives_at_both_rates)
+  prove every offset in surviving_leads { survives_at_both_rates(offset) }
 }
 
-// Returns starts from which every one of these frames is kept. There may be fewer that would do.
+// Returns starts from which none of these frames moves. There may be fewer that would do.
 pub fn plan(rate: Rate, frames: [Frame], whole_seconds: Bool = false) -> List<Frame> {
   proved require if whole_seconds {
     every frame in frames { frame < rate.frames_per_day() }
   }
 
   // No keyframe moves.
-  claim every frame in frames { is_kept(rate, frame, result) }
+  claim every frame in frames { stays_on_frame(rate, frame, result) }
 
   // Starts come earliest first, and each is there for a keyframe that would have moved without it.
   claim every i, start in result {
@@ -67,9 +67,9 @@ pub fn plan(rate: Rate, frames: [Frame], whole_seconds: Bool = false) -> List<Fr
   for done, frame in in_order {
     invariant current == (starts.last() else 0)
     invariant every start in starts { start <= current }
-    invariant every i in 0..done { is_kept(rate, in_order[i], starts) }
+    invariant every i in 0..done { stays_on_frame(rate, in_order[i], starts) }
 
-    if not keeps_frame(rate, frame - current) {
+    if not survives_rounding(rate, frame - current) {
       current = if whole_seconds { rate.label(frame).whole_second().frame() } else { frame }
       starts.push(current)
     }
@@ -79,9 +79,9 @@ pub fn plan(rate: Rate, frames: [Frame], whole_seconds: Bool = false) -> List<Fr
 }
 
 // Whether a keyframe is read back on its own frame when it's packed with these starts.
-pub spec fn is_kept(rate: Rate, frame: Frame, starts: [Frame]) -> Bool {
+pub spec fn stays_on_frame(rate: Rate, frame: Frame, starts: [Frame]) -> Bool {
   every start: Frame {
-    if belongs_to(frame, start, starts) { keeps_frame(rate, frame - start) }
+    if belongs_to(frame, start, starts) { survives_rounding(rate, frame - start) }
   }
 }
 

@@ -13,7 +13,7 @@ test "a keyframe that would move, even to infinity, becomes a start once" {
   expect plan(:fps_29_97, [2_589_407, 107_893, 107_894, 107_893]) == [107_893, 2_589_407]
 }
 
-// The ticket's rule, with no sorting: the next start is the earliest keyframe that would move.
+// The plain version, with no sorting: the next start is the earliest keyframe that would move.
 fn plain_plan(rate: Rate, frames: [Frame]) -> List<Frame> {
   var starts = List<Frame>(), current = 0
   loop {
