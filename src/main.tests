@@ -8,23 +8,70 @@ import server/scenarios {
 }
 
 const show = "00:00:01;00\n00:10:00;05\n01:00:01;01\n19:00:00;00\n"
+const show_bits: List<u16> = [0x3C01, 0x60B0, 0x6B09, 0x7C00]
+const two_labels = "00:00:01;00\n00:10:00;05\n"
 
+const skips = "drop-frame counting skips this label"
+const malformed = "expected a label of the form HH:MM:SS;FF"
+const not_drop_frame = "this label isn't drop-frame, which has a semicolon before the frames"
+const out_of_range = "the hours, minutes, seconds or frames are out of range"
+const missing = "no such file or folder"
+const invalid = "the path or the operation is invalid"
+const not_replaced = "won't replace a file that isn't a packed keyframe file"
+
+// Runs the scene on a machine that has the program, and `show` in show.txt.
 fn with_tool(scene: fn()) {
   scenarios.run(main, autostart: false, files: [("show.txt", show)], scene)
+}
+
+// A file with these labels, one to a line.
+fn file_of(labels: Str) -> Text { "{labels.replace(" ", "\n")}\n" }
+
+fn packed_bits(path: Str) -> List<u16> {
+  packed.decode(read_file_bytes(path) else panic("no packed file")).times.map(time => time.bits)
+}
+
+// Runs a command that mustn't add, change or remove any file.
+fn run_changing_nothing(arguments: Str) -> CommandResult {
+  before = main_host().edit_disk(disk => copy disk.files)
+  outcome = run_command(arguments)
+  expect main_host().edit_disk(disk => copy disk.files) == before
+  outcome
 }
 
 fn refusal(message: Str) -> CommandResult {
   CommandResult { exit_code: 2, stderr: "keyaudit: {message}\n" }
 }
 
-fn packed_bits(path: Str) -> List<u16> {
-  packed.decode(read_file_bytes(path) else panic("no packed file")).times.map(time => time.bits)
+fn expect_refusal(arguments: Str, message: Str) {
+  expect run_changing_nothing(arguments) == refusal(message)
+}
+
+// Writes labels.txt and any starts.txt, packs them to labels.hfk, and audits that.
+fn pack_and_audit(labels: Str, options: Str = "", starts: Str? = none) -> CommandResult {
+  write_file("labels.txt", labels)
+  var command = "pack labels.txt -o labels.hfk {options}"
+  if starts is some(text) {
+    write_file("starts.txt", text)
+    command.add(" --starts starts.txt")
+  }
+
+  expect run_command(command) == CommandResult {}
+  run_command("audit labels.hfk labels.txt")
+}
+
+// Checks that these starts move no keyframe, and that they're the plan on whole seconds.
+fn expect_round_plan(labels: Str, starts: Str, options: Str = "") {
+  audited = pack_and_audit(labels, options, starts)
+  expect audited.exit_code == 0 and audited.stdout == ""
+  expect run_command("plan --whole-seconds labels.txt {options}")
+    == CommandResult { stdout: starts }
 }
 
 test "pack stores each label's time, in order" with scenarios {
   with_tool(() => {
     expect run_command("pack show.txt -o show.hfk") == CommandResult {}
-    expect packed_bits("show.hfk") == [0x3C01, 0x60B0, 0x6B09, 0x7C00]
+    expect packed_bits("show.hfk") == show_bits
   })
 }
 
@@ -55,8 +102,7 @@ test "any amount of white space may follow a label, but nothing else" with scena
     expect packed_bits("labels.hfk") == [0x3C01]
 
     write_file("bad.txt", "00:00:01;00{padding}x")
-    expect run_command("pack bad.txt -o bad.hfk")
-      == refusal("bad.txt:1: expected a label of the form HH:MM:SS;FF")
+    expect_refusal("pack bad.txt -o bad.hfk", "bad.txt:1: {malformed}")
   })
 }
 
@@ -64,17 +110,14 @@ test "part of a byte-order mark is a bad line" with scenarios {
   mark = "\u{feff}".bytes[..each(1, 2)]
   with_tool(() => {
     write_file("bad.txt", mark)
-    expect run_command("pack bad.txt -o bad.hfk")
-      == refusal("bad.txt:1: expected a label of the form HH:MM:SS;FF")
+    expect_refusal("pack bad.txt -o bad.hfk", "bad.txt:1: {malformed}")
   })
 }
 
 test "a skipped label is rejected by its line, and nothing is written" with scenarios {
   with_tool(() => {
     write_file("bad.txt", "00:10:00;00\n\n00:11:00;00\n")
-    expect run_command("pack bad.txt -o bad.hfk")
-      == refusal("bad.txt:3: drop-frame counting skips this label")
-    expect read_file_bytes("bad.hfk") is none
+    expect_refusal("pack bad.txt -o bad.hfk", "bad.txt:3: {skips}")
   })
 }
 
@@ -97,20 +140,17 @@ test "a line that isn't one label stops pack and audit, even as the last line" w
   ending = each("", "\n", "\nanother bad line\n")
   with_tool(() => {
     expect run_command("pack show.txt -o show.hfk") == CommandResult {}
-    before = read_file_bytes("show.hfk")
 
     write_file("bad.txt", "{show}{bad.text}{ending}")
-    expect run_command("audit show.hfk bad.txt") == refusal("bad.txt:5: {bad.problem.message}")
-    expect run_command("pack bad.txt -o show.hfk") == refusal("bad.txt:5: {bad.problem.message}")
-    expect read_file_bytes("show.hfk") == before
+    expect_refusal("audit show.hfk bad.txt", "bad.txt:5: {bad.problem.message}")
+    expect_refusal("pack bad.txt -o show.hfk", "bad.txt:5: {bad.problem.message}")
   })
 }
 
 test "--rate chooses how labels are counted" with scenarios {
   with_tool(() => {
     write_file("fast.txt", "00:00:00;30\n")
-    expect run_command("pack fast.txt -o fast.hfk")
-      == refusal("fast.txt:1: the hours, minutes, seconds or frames are out of range")
+    expect_refusal("pack fast.txt -o fast.hfk", "fast.txt:1: {out_of_range}")
     expect run_command("pack fast.txt -o fast.hfk --rate 59.94") == CommandResult {}
     expect packed_bits("fast.hfk") == [0x3801]
 
@@ -121,24 +161,16 @@ test "--rate chooses how labels are counted" with scenarios {
 
 test "pack needs labels to read, and won't write over them" with scenarios {
   with_tool(() => {
-    expect run_command("pack x -o x.hfk") == refusal("x: no such file or folder")
-    expect run_command("pack show.txt -o ./show.txt") == refusal("--out would overwrite the labels")
-    expect read_file("show.txt") == show
+    expect_refusal("pack x -o x.hfk", "x: {missing}")
+    expect_refusal("pack show.txt -o ./show.txt", "--out would overwrite the labels")
   })
 }
-
-fn replace_refusal(out: Str) -> CommandResult {
-  refusal("{out}: won't replace a file that isn't a packed keyframe file")
-}
-
-const two_labels = "00:00:01;00\n00:10:00;05\n"
 
 test "pack won't replace another file of labels, but replaces an empty file" with scenarios {
   with_tool(() => {
     write_file("a.txt", two_labels)
     write_file("b.txt", "01:00:01;01\n")
-    expect run_command("pack a.txt -o b.txt") == replace_refusal("b.txt")
-    expect read_file("a.txt") == two_labels and read_file("b.txt") == "01:00:01;01\n"
+    expect_refusal("pack a.txt -o b.txt", "b.txt: {not_replaced}")
 
     write_file("empty.out", "")
     expect run_command("pack b.txt -o empty.out") == CommandResult {}
@@ -162,21 +194,17 @@ test "pack mends a damaged file that starts with HFKF, but not a shorter one" wi
     }
 
     write_file("short.hfk", "HFK")
-    expect run_command("pack a.txt -o short.hfk") == replace_refusal("short.hfk")
-    expect read_file("a.txt") == two_labels and read_file("short.hfk") == "HFK"
+    expect_refusal("pack a.txt -o short.hfk", "short.hfk: {not_replaced}")
   })
 }
 
 test "a fault in the labels is reported before an output that can't be replaced" with scenarios {
-  bad_labels = "00:00:01;00\n00:01:00;00\n"
   with_tool(() => {
-    write_file("a.txt", bad_labels)
+    write_file("a.txt", "00:00:01;00\n00:01:00;00\n")
     write_file("b.txt", "01:00:01;01\n")
-    expect run_command("pack a.txt -o a.txt") == refusal("--out would overwrite the labels")
-    expect run_command("pack a.txt -o b.txt")
-      == refusal("a.txt:2: drop-frame counting skips this label")
-    expect run_command("pack x -o b.txt") == refusal("x: no such file or folder")
-    expect read_file("a.txt") == bad_labels and read_file("b.txt") == "01:00:01;01\n"
+    expect_refusal("pack a.txt -o a.txt", "--out would overwrite the labels")
+    expect_refusal("pack a.txt -o b.txt", "a.txt:2: {skips}")
+    expect_refusal("pack x -o b.txt", "x: {missing}")
   })
 }
 
@@ -200,9 +228,9 @@ test "whatever its name, a file is replaced just if it's empty or starts with HF
     outcome = run_command("pack show.txt -o '{name.text}'")
     if contents.is_empty() or contents.starts_with("HFKF") {
       expect outcome == CommandResult {}
-      expect packed_bits(name.text) == [0x3C01, 0x60B0, 0x6B09, 0x7C00]
+      expect packed_bits(name.text) == show_bits
     } else {
-      expect outcome == replace_refusal(name.text)
+      expect outcome == refusal("{name.text}: {not_replaced}")
       expect read_file_bytes(name.text) == contents
     }
   })
@@ -216,7 +244,7 @@ test "an output that can't be read is left alone, unless it's empty" with scenar
     outcome = run_command("pack show.txt -o out")
     if contents.is_empty() {
       expect outcome == CommandResult {}
-      expect packed_bits("out") == [0x3C01, 0x60B0, 0x6B09, 0x7C00]
+      expect packed_bits("out") == show_bits
     } else {
       expect outcome == refusal("out: access is denied")
       expect read_file("out") == contents
@@ -228,19 +256,13 @@ test "whichever file operation fails, another file of labels is left alone" with
   operation = each(0..=25)
   with_tool(() => {
     write_file("b.txt", two_labels)
-    before = main_host().edit_disk(disk => copy disk.files)
     main_host().edit_disk(disk => { disk.failing_calls = [operation] })
-    outcome = run_command("pack show.txt -o b.txt")
+    outcome = run_changing_nothing("pack show.txt -o b.txt")
     expect outcome.exit_code == 2 and outcome.stdout == ""
-    expect main_host().edit_disk(disk => copy disk.files) == before
-    if operation == 25 { expect outcome == replace_refusal("b.txt") }  // So none was left out.
-  })
-}
 
-fn pack_and_audit(labels: Str, options: Str = "") -> CommandResult {
-  write_file("labels.txt", labels)
-  expect run_command("pack labels.txt -o labels.hfk {options}") == CommandResult {}
-  run_command("audit labels.hfk labels.txt")
+    // So none was left out.
+    if operation == 25 { expect outcome == refusal("b.txt: {not_replaced}") }
+  })
 }
 
 test "audit lists the old and new labels, and exits with 1" with scenarios {
@@ -277,8 +299,7 @@ test "audit lists an untidy file's keyframes by line, even repeats" with scenari
     }
 
     write_file("short.txt", "01:00:01;01\n")
-    expect run_command("audit labels.hfk short.txt")
-      == refusal("short.txt has 1 keyframe, but labels.hfk has 5")
+    expect_refusal("audit labels.hfk short.txt", "short.txt has 1 keyframe, but labels.hfk has 5")
   })
 }
 
@@ -420,17 +441,6 @@ test "pack and audit agree with a plain model" (rows: Rows, has_mark: Bool) with
   })
 }
 
-fn pack_with_starts(labels: Str, starts: Str, options: Str = "") -> List<u8> {
-  write_file("labels.txt", labels)
-  write_file("starts.txt", starts)
-  expect run_command("pack labels.txt -o labels.hfk --starts starts.txt {options}")
-    == CommandResult {}
-  read_file_bytes("labels.hfk") else panic("no packed file")
-}
-
-// A file with these labels, one to a line.
-fn file_of(labels: Str) -> Text { "{labels.replace(" ", "\n")}\n" }
-
 test "times are stored from their starts, and keep them when labels are edited" with scenarios {
   labels = file_of("01:00:01;01 00:10:00;05 01:10:00;05 01:20:00;00")
     + file_of("01:19:59;29 23:59:59;29 20:00:00;00 01:20:30;07")
@@ -438,8 +448,7 @@ test "times are stored from their starts, and keep them when labels are edited" 
     + file_of("01:20:00;00 00:00:00;00 20:00:00;00 01:20:30;07")
   starts = "23:00:00;00\n01:20:00;00\n\n01:00:00;00\n22:00:00;00\n01:20:00;00\n"
   with_tool(() => {
-    _ = pack_with_starts(labels, starts)
-    audited = run_command("audit labels.hfk labels.txt")
+    audited = pack_and_audit(labels, starts: starts)
     expect audited.exit_code == 1
       and audited.stdout.lines() == [
         "line 2: 00:10:00;05 -> 00:10:00;00 (-5 frames)",
@@ -462,7 +471,7 @@ test "times are stored from their starts, and keep them when labels are edited" 
 
 test "infinity begins 65,520 seconds after the start" with scenarios {
   with_tool(() => {
-    _ = pack_with_starts(file_of("19:12:00;02 19:12:00;03"), "01:00:00;00")
+    _ = pack_and_audit(file_of("19:12:00;02 19:12:00;03"), starts: "01:00:00;00")
     expect packed_bits("labels.hfk") == [0x7BFF, 0x7C00]
   })
 }
@@ -471,21 +480,23 @@ test "starts that no keyframe is measured from leave the file as it is without" 
   starts = each("", "\u{feff} \r\n\n", "00:00:00;00\n", "19:00:00;01\n")
   with_tool(() => {
     expect run_command("pack show.txt -o show.hfk") == CommandResult {}
-    expect pack_with_starts(show, starts) == read_file_bytes("show.hfk")
+    _ = pack_and_audit(show, starts: starts)
+    expect read_file_bytes("labels.hfk") is some(file) and file == read_file_bytes("show.hfk")
   })
 }
 
 test "starts are read as labels are, at the same rate" with scenarios {
   with_tool(() => {
-    _ = pack_with_starts("01:00:01;59", "\u{feff} 01:00:00;59\t\r\n", "--rate 59.94")
+    _ = pack_and_audit("01:00:01;59", "--rate 59.94", starts: "\u{feff} 01:00:00;59\t\r\n")
     expect packed_bits("labels.hfk") == [0x3C01]
 
     write_file("show.txt", "01:01:10;03\n")
     write_file("starts.txt", "01:00:00;00\n01:01:00;02\n")
     write_file("notes.txt", "keep me\n")
-    expect run_command("pack show.txt -o notes.txt --rate 59.94 --starts starts.txt")
-      == refusal("starts.txt:2: drop-frame counting skips this label")
-    expect read_file("notes.txt") == "keep me\n"
+    expect_refusal(
+      "pack show.txt -o notes.txt --rate 59.94 --starts starts.txt",
+      "starts.txt:2: {skips}",
+    )
   })
 }
 
@@ -498,20 +509,15 @@ table Fault        | arguments: Str                        | message: Str {
   looped_labels    | "loop -o notes --starts notes"        | "--out would overwrite the starts"
   bad_labels       | "bad -o notes --starts worse"         | "bad:1: {skips}"
   non_drop_labels  | "non_drop -o notes --starts bad"      | "non_drop:2: {not_drop_frame}"
-  missing_labels   | "x -o notes --starts worse"           | "x: no such file or folder"
+  missing_labels   | "x -o notes --starts worse"           | "x: {missing}"
   bad_and_looped   | "bad -o notes --starts loop"          | "bad:1: {skips}"
   bad_starts       | "show.txt -o notes --starts worse"    | "worse:2: {skips}"
   bad_starts_only  | "show.txt -o new --starts worse"      | "worse:2: {skips}"
-  missing_starts   | "show.txt -o notes --starts x"        | "x: no such file or folder"
+  missing_starts   | "show.txt -o notes --starts x"        | "x: {missing}"
   looped_out       | "show.txt -o loop --starts worse"     | "worse:2: {skips}"
   looped_out_only  | "show.txt -o loop --starts empty"     | "loop: {invalid}"
   other_file       | "show.txt -o notes --starts show.txt" | "notes: {not_replaced}"
 }
-
-const skips = "drop-frame counting skips this label"
-const not_drop_frame = "this label isn't drop-frame, which has a semicolon before the frames"
-const invalid = "the path or the operation is invalid"
-const not_replaced = "won't replace a file that isn't a packed keyframe file"
 
 test "pack reports the first of its refusals, and changes no file" with scenarios {
   fault = each(Fault.all)
@@ -522,9 +528,7 @@ test "pack reports the first of its refusals, and changes no file" with scenario
     write_file("notes", "keep me\n")
     write_file("empty", "")
     main_host().run_function(() => file_details.make_symlink("loop", "loop"))
-    before = main_host().edit_disk(disk => copy disk.files)
-    expect run_command("pack {fault.arguments}") == refusal(fault.message)
-    expect main_host().edit_disk(disk => copy disk.files) == before
+    expect_refusal("pack {fault.arguments}", fault.message)
   })
 }
 
@@ -547,10 +551,8 @@ test "plan prints the starts that are needed, earliest first, and changes no fil
     + file_of("00:00:30;00 01:00:01;01 01:00:45;10 19:30:10;03")
   with_tool(() => {
     write_file("labels.txt", labels)
-    before = main_host().edit_disk(disk => copy disk.files)
-    expect run_command("plan labels.txt")
+    expect run_changing_nothing("plan labels.txt")
       == CommandResult { stdout: file_of("01:00:01;01 01:01:11;04 19:30:00;00") }
-    expect main_host().edit_disk(disk => copy disk.files) == before
   })
 }
 
@@ -559,10 +561,9 @@ test "a show that's packed with its plan has no moves" with scenarios {
     + file_of("10:00:40;01 10:01:00;04 10:02:00;04 10:00:00;01")
   starts = file_of("10:00:00;01 10:00:40;01")
   with_tool(() => {
-    _ = pack_with_starts(labels, starts, "--rate 59.94")
-    expect run_command("plan labels.txt --rate 59.94") == CommandResult { stdout: starts }
-    expect run_command("audit labels.hfk labels.txt")
+    expect pack_and_audit(labels, "--rate 59.94", starts)
       == CommandResult { stderr: "0 of 8 keyframes changed frame at 59.94 fps\n" }
+    expect run_command("plan labels.txt --rate 59.94") == CommandResult { stdout: starts }
   })
 }
 
@@ -572,19 +573,9 @@ test "plan prints nothing if no start is needed, or the labels are at fault" wit
     expect run_command("plan labels.txt") == CommandResult {}
 
     write_file("bad.txt", "{show}00:01:00;00\n")
-    expect run_command("plan bad.txt") == refusal("bad.txt:5: {skips}")
-    expect run_command("plan x") == refusal("x: no such file or folder")
+    expect_refusal("plan bad.txt", "bad.txt:5: {skips}")
+    expect_refusal("plan x", "x: {missing}")
   })
-}
-
-// Checks the plan on whole seconds, and that no keyframe moves when it's packed with that plan.
-fn expect_round_plan(labels: Str, starts: Str, options: Str = "") {
-  write_file("labels.txt", labels)
-  expect run_command("plan --whole-seconds labels.txt {options}")
-    == CommandResult { stdout: starts }
-  _ = pack_with_starts(labels, starts, options)
-  audited = run_command("audit labels.hfk labels.txt")
-  expect audited.exit_code == 0 and audited.stdout == ""
 }
 
 test "--whole-seconds rounds each start down, and no keyframe moves" with scenarios {
@@ -632,8 +623,7 @@ test "a whole second that drop-frame counting skips gives way to the one before"
 test "--whole-seconds prints nothing if the labels are at fault" with scenarios {
   with_tool(() => {
     write_file("show.txt", file_of("01:00:01;01 01:00:05;30"))
-    expect run_command("plan show.txt --whole-seconds")
-      == refusal("show.txt:2: the hours, minutes, seconds or frames are out of range")
+    expect_refusal("plan show.txt --whole-seconds", "show.txt:2: {out_of_range}")
   })
 }
 
@@ -670,11 +660,9 @@ test "an option that takes a value is refused by name if it's given twice" with 
     write_file("show.txt", file_of("01:00:01;01 01:00:45;10 01:10:00;05 19:00:00;00"))
     write_file("s1", file_of("01:00:01;01 01:10:00;05"))
     write_file("s2", file_of("19:00:00;00"))
-    before = main_host().edit_disk(disk => copy disk.files)
-    outcome = run_command(repeat.arguments)
+    outcome = run_changing_nothing(repeat.arguments)
     expect outcome.exit_code == 2 and outcome.stdout == ""
     expect outcome.stderr.contains("{repeat.option} was given twice")
-    expect main_host().edit_disk(disk => copy disk.files) == before
   })
 }
 
@@ -688,26 +676,24 @@ test "--whole-seconds has no value to lose, so it may be given twice" with scena
 test "audit lists nothing if either file is at fault" with scenarios {
   with_tool(() => {
     expect run_command("pack show.txt -o show.hfk") == CommandResult {}
-    expect run_command("audit x show.txt") == refusal("x: no such file or folder")
-    expect run_command("audit show.txt show.hfk")
-      == refusal("show.txt: this isn't a packed keyframe file")
+    expect_refusal("audit x show.txt", "x: {missing}")
+    expect_refusal("audit show.txt show.hfk", "show.txt: this isn't a packed keyframe file")
 
     write_file("skipped.txt", show.replace("19:00", "19:01"))
-    expect run_command("audit show.hfk skipped.txt")
-      == refusal("skipped.txt:4: drop-frame counting skips this label")
+    expect_refusal("audit show.hfk skipped.txt", "skipped.txt:4: {skips}")
 
     write_file("short.txt", "00:10:00;05\n")
-    expect run_command("audit show.hfk short.txt")
-      == refusal("short.txt has 1 keyframe, but show.hfk has 4")
+    expect_refusal("audit show.hfk short.txt", "short.txt has 1 keyframe, but show.hfk has 4")
     write_file("long.txt", "{show}00:10:00;05\n")
-    expect run_command("audit show.hfk long.txt")
-      == refusal("long.txt has 5 keyframes, but show.hfk has 4")
+    expect_refusal("audit show.hfk long.txt", "long.txt has 5 keyframes, but show.hfk has 4")
 
     var damaged = read_file_bytes("show.hfk") else panic("no packed file")
     damaged[14] ^= 1
     write_file("show.hfk", damaged)
-    expect run_command("audit show.hfk show.txt")
-      == refusal("show.hfk: the file is damaged: its checksum doesn't match")
+    expect_refusal(
+      "audit show.hfk show.txt",
+      "show.hfk: the file is damaged: its checksum doesn't match",
+    )
   })
 }
 
@@ -726,7 +712,7 @@ test "a packed file is refused for the first thing that's wrong with it" with sc
 
   with_tool(() => {
     write_file("bad.hfk", file)
-    expect run_command("audit bad.hfk show.txt") == refusal("bad.hfk: {message}")
+    expect_refusal("audit bad.hfk show.txt", "bad.hfk: {message}")
   })
 }
 
