@@ -9,7 +9,9 @@ import os
 import subprocess
 from pathlib import Path
 
-PROGRAM = os.environ["PROGRAM"]
+from program import PROGRAM
+
+REFUSAL = "won't replace a file that standard output or error is redirected to"
 OUT = Path("out.hfk")
 OWN_NAMES = ["out.hfk", "link", "hard_link"]
 STREAM_NAMES = {
@@ -52,9 +54,13 @@ def check(descriptor, name, redirect, contents, was_emptied, whole):
 
     if before and descriptor in (1, 2):
         assert run.returncode == 2, case
-        message = run.stderr if descriptor == 1 else after
-        assert b"won't replace" in message, (case, message)
-        assert descriptor == 2 or after == before, (case, after)
+        message = f"keyaudit: {name}: {REFUSAL}\n".encode()
+        if descriptor == 1:
+            assert (run.stderr, after) == (message, before), (case, run, after)
+        else:
+            # The message goes to standard error even if that's the output.
+            spoiled = before + message if redirect == ">>" else message + before[len(message):]
+            assert after == spoiled, (case, after)
     elif not before and (redirect == ">>" or not was_emptied):
         assert run.returncode == 0, (case, run)
 
