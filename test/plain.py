@@ -66,9 +66,10 @@ class Day:
             yield f"line {line}: {self.labels[frame]} -> {change}\n"
 
     def plan(self, frames, whole_seconds=False):
+        read_back = cache(self.read_back)  # A plan meets the same few offsets again and again.
         starts = [0]
         for frame in sorted(frames):
-            if self.read_back(frame - starts[-1]) != frame - starts[-1]:
+            if read_back(frame - starts[-1]) != frame - starts[-1]:
                 start = frame
                 while whole_seconds and not self.labels[start].endswith(";00"):
                     start -= 1
