@@ -1,10 +1,16 @@
 # keyaudit
 
-Packs keyframe times into 16-bit floats, and lists exactly which drop-frame labels change frame when they're read back. A 16-bit float keeps every frame for the first 64 seconds at 29.97 fps, and the first 32 at 59.94. An hour in, it has just one value for every two seconds. So a show can be cut into sections, each with its times measured from its own start, and the tool can find the cuts.
+keyaudit tells a video editor which keyframes land on a different frame when their times are stored as 16-bit floats. It packs a list of timecode labels into a small file, reads that file back, and lists each keyframe that moved, with its old and new labels.
 
-## Use
+Keyframes move because a 16-bit float gets coarser as it grows. It keeps every frame for the first 64 seconds at 29.97 fps, and for the first 32 at 59.94, but an hour in, it has just one value for every two seconds. The cure is to cut a show into sections and measure each time from its section's start, and keyaudit can find those starts for you.
 
-Build it with `stet build`, which writes tmp/main. Give it a text file with one `HH:MM:SS;FF` label on each line:
+## Drop-frame labels
+
+A label such as `01:00:45;10` gives hours, minutes, seconds and frames. Labels count 30 frames to the second, but the video runs at only 29.97. To keep pace with the clock, drop-frame counting skips the first two labels of each minute, except in every tenth minute. So `00:00:59;29` is followed by `00:01:00;02`. At 59.94 fps, labels count 60 frames to the second and skip the first four. Only labels are skipped, and no picture is lost.
+
+## Find the keyframes that move
+
+Build the program with `stet build`, which writes tmp/main. Put your labels in a text file, one `HH:MM:SS;FF` to a line. Then `pack` them, and `audit` the packed file against them:
 
     $ printf '%s\n' '01:00:01;01' '01:00:45;10' '01:10:00;05' '19:00:00;00' > tmp/show.txt
     $ tmp/main pack tmp/show.txt -o tmp/show.hfk
@@ -15,7 +21,20 @@ Build it with `stet build`, which writes tmp/main. Give it a text file with one 
     line 4: 19:00:00;00 -> infinity (too late for a 16-bit float)
     4 of 4 keyframes changed frame at 29.97 fps
 
-Those times were measured from midnight. To keep every frame, plan starts and pack with them:
+The list goes to standard output, and the closing count to standard error. Labels may repeat and come in any order, and blank lines are ignored. A label that drop-frame counting skips, such as `00:01:00;00`, is rejected with its line number.
+
+The rate is 29.97 unless you give `pack` and `plan` the option `--rate 59.94`. `audit` takes the rate and any starts from the packed file. Check the rate in its closing count, since labels may be good at both rates and move at just one.
+
+| Exit code | Meaning |
+|-|-|
+| 0 | The command worked. For `audit`, no keyframe moved. `plan` gives 0 even if it has no start to print. |
+| 1 | `audit` found a keyframe that moved. |
+| 2 | The input was bad, or a file couldn't be read, written or replaced. |
+| 141 | The reader of standard output went away. |
+
+## Keep every frame
+
+The times above were measured from midnight. To keep every keyframe on its frame, let `plan` choose starts, and pack with them:
 
     $ tmp/main plan tmp/show.txt > tmp/starts.txt
     $ cat tmp/starts.txt
@@ -26,6 +45,8 @@ Those times were measured from midnight. To keep every frame, plan starts and pa
     $ tmp/main audit tmp/show.hfk tmp/show.txt
     0 of 4 keyframes changed frame at 29.97 fps
 
+`plan` takes the keyframes in time order, and makes a start of each one that would move if it were measured from the start before. This needn't give the fewest starts.
+
 For round starts, which are easier to type, add `--whole-seconds`:
 
     $ tmp/main plan tmp/show.txt --whole-seconds
@@ -33,78 +54,61 @@ For round starts, which are easier to type, add `--whole-seconds`:
     01:10:00;00
     19:00:00;00
 
-- The rate is 29.97 unless you give `plan` and `pack` the option `--rate 59.94`. `audit` reads the rate and the starts from the packed file, and its closing count ends with that rate. Check it, since labels may be good at both rates and move at just one.
-- `plan` takes the keyframes in time order, and makes a start of each that would move if it were measured from the start before. **This needn't give the fewest starts.**
-- With `--whole-seconds`, the start is that keyframe's label with its frames set to 00, and later keyframes are judged from there, so the plan may have more starts or fewer. If drop-frame counting skips that label, the start is the whole second before: `01:01:00;15` gives `01:00:59;00`.
-- You can also write the starts yourself, as labels in any order. A keyframe is measured from the latest start that's at or before it, or from `00:00:00;00` if there's none. It keeps that start until you pack again, even if you edit its label into another section.
-- A time is read back on its start's frame plus the nearest whole number of frames, the later in a tie. A player that rounds down will see other frames: at 29.97 it would move 964 of the first 1,919, where this tool lists none.
-- From about 18 h 12 min after its start, a time overflows to infinity, which is on no frame. One that lands after the day's last frame is listed as `past the end of the day`, with its shift.
-- A label that drop-frame counting skips, such as `00:01:00;00`, is rejected, with its line number.
-- An option that takes a value is refused if it's given twice, even with the same value. `-o` and `--out` are one option.
-- One pipe, by whatever names, is refused as both inputs of `pack` or of `audit`, before it's read or waited on. Two pipes work, and so does one ordinary file as both labels and starts.
-- Empty starts are good, so **if a `plan` that's piped into `pack` fails, `pack` packs with no starts** and exits with 0. Save the plan in a file and check its exit code first, or audit afterwards.
-- If the output is an ordinary file that exists, by whatever name or link, `pack` replaces it only if it's empty or starts with `HFKF`, as a packed file does. Any other is refused and left as it was, and so is one whose start can't be read. No option forces it, so delete the file yourself. A pipe or a device is written without this check.
-- `pack` also refuses an ordinary file that has anything in it if standard output or standard error is redirected to it, as in `-o /dev/stdout >> show.hfk`. The message still goes to standard error, so with `2>> show.hfk` it's added to that file, which spoils it. `-o /dev/stdout > show.hfk` works, and so does a pipe.
-- These checks have two limits. A file is judged by its first four bytes alone, so a damaged packed file is replaced, and so is any other file that starts with `HFKF`. And a file that another program writes between the checks and the save isn't seen.
-- `audit` refuses a packed file at once if its header has an unknown rate, or if it's an ordinary file whose size isn't what its header gives. **A pipe's size can't be known beforehand,** so one with a false count is read into memory until it ends or passes the size in its header. A file of the right size is read whole too, since there's no cap on the count of keyframes.
-- `audit` exits with 0 if no keyframe moved, and 1 if any did. `plan` exits with 0, even if it has no start to print. Every command exits with 2 for bad input or a file that can't be read, written or replaced, and with 141 if the reader of standard output goes away. `audit`'s closing count goes to standard error.
+Each start is then its keyframe's label with the frames set to 00. If drop-frame counting skips that label, the start is the whole second before, so `01:01:00;15` gives `01:00:59;00`. Later keyframes are judged from the rounded start, so the plan may have more starts or fewer.
 
-The packed format is described at the top of src/packed.stet. Every label of a day at 59.94, which is 5.2 million keyframes, packs in about 0.3 s, and audits in about 0.5 s and 190 MB. Shuffled, it's planned in about 0.4 s, with or without `--whole-seconds`, and with every label as a start it packs in about 1.5 s and 260 MB. Keyframes that aren't in time order can take up to 14 bytes each, since a start is stored wherever the section changes.
+You can also write the starts yourself, as labels in any order. A keyframe is measured from the latest start that's at or before it, or from `00:00:00;00` if there's none. It keeps that start until you pack again, even if you edit its label into another section.
+
+## How a time is stored and read back
+
+A keyframe's time is the real time, in seconds, from its start's frame to its own. It's read back on its start's frame plus the nearest whole number of frames, or the later one in a tie. A player that rounds down will see other frames: at 29.97 it would move 964 of the first 1,919, where keyaudit lists none.
+
+From 65,520 seconds after its start, which is 18 h 12 min, a time is stored as infinity, and is listed that way since it's on no frame. A time that lands after the day's last frame is listed as `past the end of the day`, with its shift.
+
+The packed format is described at the top of src/packed.stet. Keyframes in time order take at most 2 bytes each, with 16 for each start and 48 besides. In any other order they can take up to 14 bytes each, since a start is stored wherever the section changes.
+
+Every label of a day at 59.94, which is 5.2 million keyframes, packs in about 0.3 s, and audits in about 0.5 s and 190 MB. Shuffled, it's planned in about 0.4 s, with or without `--whole-seconds`, and with every label as a start it packs in about 1.5 s and 260 MB.
+
+## Which files `pack` replaces
+
+`pack` never writes over your labels or your starts. It replaces another ordinary file only if that's empty or starts with `HFKF`, as a packed file does, whatever name or link leads to it. Any other file is refused and left as it was, and so is one whose first bytes can't be read. No option forces it, so delete the file yourself.
+
+This check has two limits. A file is judged by its first four bytes alone, so a damaged packed file is replaced, and so is any other file that starts with `HFKF`. And a file that another program writes between the check and the save isn't seen.
+
+## Rare cases
+
+- An option that takes a value is refused if it's given twice, even with the same value. `-o` and `--out` are one option.
+- Any input may come from a pipe. But an empty file of starts is a good one, so **if a `plan` that's piped into `pack` fails, `pack` packs with no starts** and exits with 0. Save the plan in a file and check its exit code first, or audit afterwards.
+- One pipe, by whatever names, is refused as both inputs of `pack` or of `audit`, before it's read or waited on. Two pipes work, and so does one ordinary file as both labels and starts.
+- `pack` writes to a pipe, a terminal or /dev/null without looking at what it holds. Not every device can be written: `-o /dev/zero` and `-o /dev/full` are refused with "access is denied".
+- `-o /dev/stdout > show.hfk` works. But `pack` refuses an ordinary file that has anything in it if standard output or standard error is redirected to it, as in `-o /dev/stdout >> show.hfk`. The message still goes to standard error, so with `2>> show.hfk` it's added to that file, which spoils it.
+- `audit` refuses a packed file at once if its header has an unknown rate, or if it's an ordinary file whose size isn't what its header gives. A pipe's size can't be known beforehand, so one with a false count is read into memory until it ends or passes the size in its header. A file of the right size is read whole too, since there's no cap on the count of keyframes.
 
 ## What's proved
 
-These rules rest on three jobs that are only tested:
+`stet prove` shows that what follows holds for every input, so long as no other program changes a file while a command is using it. It rests on three jobs that are only tested:
 - Turning a count of frames into seconds and rounding that to a 16-bit float, and reading such a float back as seconds.
 - Passing the command line's files and options to the command, and making its result the exit code.
 - Writing out the bytes that `pack` has made.
 
-They also suppose that no other program changes a file while a command is using it.
+**An audit lists exactly the keyframes that moved.** When it succeeds, it has listed each keyframe that's read back on a different frame from its label, once and in order, and nothing else. Each line has the line number, the label as you wrote it, and where the keyframe is now, which is the nearest frame to its time unless that's infinity. The result is 0 if there are none, and otherwise 1. An audit changes no file, and lists nothing until it has accepted both files.
 
-Labels:
-- Text is accepted as a label if and only if it's `HH:MM:SS;FF` and drop-frame counting reaches it.
-- Converting a label to a frame number and back gives the same label, and so does writing it as text and reading that.
-- A later label is a later frame, and no label is as much as 0.2 s from the clock.
-- A file of labels is accepted only if every line is blank or is one label. It then gives one keyframe for each label, in order and with its line number, even if labels repeat. It's refused only at its first bad line, or if it can't be read or is seen to change.
-- However long a line is, only a label's worth of it is kept, beside the buffer for one read.
+**Labels are read and counted correctly.** Text is accepted as a label if and only if it's `HH:MM:SS;FF` and drop-frame counting reaches it. A label comes back the same from its frame number or its text, a later label is a later frame, and none is as much as 0.2 s from the clock. A file gives one keyframe for each label, in order, or is refused at its first bad line. However long a line is, only a label's worth of it is kept, beside the buffer for one read.
 
-Inputs:
-- A command reads its second input only after finding that it isn't the same pipe as the first.
+**A packed file gives back what was stored.** `pack` stores the rate and each label's time from its start, and reading gives back just those. A file that can be read is accepted if and only if the whole of it is good, and none can crash the decoder. A good file is refused once any one byte is changed, or it's cut short or added to, though wider damage could happen to keep the same CRC-32. Reading stops once a header is seen to be missing, or to have an unknown rate or the wrong size for the file.
 
-The packed file:
-- Decoding gives back just the rate, times and starts that were encoded. The decoder accepts only a file with the right header, size and checksum, and no file can crash it.
-- A good file is refused once any one byte is changed, or it's cut short or added to. Wider damage could happen to keep the same CRC-32.
-- Reading stops once a file turns out to have no header, to have an unknown rate, or to be longer than its header says. It stops at the header if an ordinary file's size isn't what that gives. A file that can be read is accepted if and only if the whole of it is good.
+**Packing doesn't destroy your other files.** Only `pack` can change a file, and only its output. It saves only after it has accepted the labels and any starts, and found that the output is neither. It saves over an ordinary file that has something in it only if that starts with `HFKF`, and is neither standard output nor standard error. It succeeds only if the save did.
 
-`audit`:
-- When it succeeds, it lists each keyframe that's read back on a different frame from its label, once and in order, and nothing else. Its result is 0 if there are none, and otherwise 1.
-- Each line has the line number, the label as it was written, and where the keyframe is now: on another label, past the end of the day, or at infinity. The first two come with the shift in frames.
-- A time in seconds is given the nearest frame, or the later one in a tie, and only infinity is on no frame.
-- It prints nothing on standard output until it has accepted both files, and it changes no file. It fails only for one pipe as both inputs, damage, a bad line, counts that differ, labels that changed while they were read, or a failed read or write.
+**A plan keeps every frame,** with or without `--whole-seconds`. If keyframes are packed with the starts that are planned for them, at the same rate, an audit finds no move. `plan` prints nothing until it has accepted the labels, and then just those starts, earliest first and none twice. Each is a keyframe that would have moved from the start before, or with `--whole-seconds` the latest whole second at or before that keyframe. Carrying the starts from `plan`'s output to `pack --starts` is only tested.
 
-`pack`:
-- It makes a packed file with the chosen rate and one time for each label, in order. That time is made from the count of frames since the latest start at or before the label, and is stored with that start.
-- It saves only to its output, and only after it has read the labels and any starts without error, and checked that the output is neither of those files. It succeeds only if that save did. Nothing else in the program can change a file.
-- It saves only if the output is missing, is empty, isn't an ordinary file or starts with `HFKF`. To check, it opens only an ordinary file, and reads just the first four bytes.
-- It saves over an ordinary file that has something in it only after finding that it's neither standard output nor standard error.
-- It fails only if one of those three rules forbids the output, the labels or the starts are refused or are one pipe, a file can't be read or written, or a redirected output turns out longer than what was written to it.
-
-`plan`, with or without `--whole-seconds`:
-- If keyframes are packed with the starts that are planned for them, at the same rate, an audit finds no move. Carrying the starts from `plan`'s output to `pack --starts` is only tested.
-- When it succeeds, its output is the label of each planned start, earliest first and none twice, and nothing else.
-- Each start is there for a keyframe that would have moved from the start before it, or from midnight for the first. It's that keyframe itself, or with `--whole-seconds` the latest label at or before it whose frames are 00.
-- It prints nothing on standard output until it has accepted the labels, and it changes no file. It fails only if the labels are refused or can't be read, or its output can't be written.
+**A command fails only for a reason.** Any of them may fail for a bad line, for labels that are seen to change while they're read, or for a read or a write that fails. `pack` and `audit` also refuse one pipe as both inputs, and never read the same pipe twice. Beyond that, `audit` fails only for a damaged packed file or counts that differ. `pack` fails only to protect a file, or if a redirected output turns out longer than what was written to it.
 
 ## What's only tested
 
-- Each frame's time is stored as the nearest 16-bit float, and each bit pattern is read as IEEE 754 says. The tests try every frame of a day at both rates, and all 65,536 patterns. That a time never rounds to a NaN or a negative number, and that a finite one is read back in range, are also checked at run time.
-- The command line's files and options reach the right command, an option's second value is refused, and the command's result or failure becomes the exit code.
+`stet test --scripts` runs the tests beside each module, those of whole commands in src/end_to_end/, and the scripts in test/, which try the built program.
+
+- Each frame's time is stored as the nearest 16-bit float, and each bit pattern is read as IEEE 754 says. The tests try every frame of a day at both rates, and all 65,536 patterns. The program also checks on every call that a time doesn't round to a NaN or a negative number, and that a finite one is read back in range.
+- All three commands agree with plain models, on generated input and on every label of a day at both rates. For `pack` and `audit` that's without starts. With starts, the report is compared on a shuffled sample of a day, and the packed file's size is checked for keyframes in time order.
+- The command line reaches the right command, an option's second value is refused, and the exit codes are right. So are the messages on standard error, including the closing count and which refusal comes first.
 - Labels that are rewritten during a command are taken as all old or all new, or are refused. A change is seen by the file's size and time, so one that keeps both is missed.
-- A huge line that's no label is refused without being read to its end, and a terabyte with a false header is refused at once (test/run.sh).
-- The messages on standard error are right, including the closing count, the rate that it names, and which of `pack`'s refusals comes first.
-- With no starts, the packed file is byte for byte what it was before there were starts. With starts, keyframes in time order take at most 2 bytes each, with 16 for each start and 48 besides.
-- `pack` and `audit` agree with a plain model on generated files without starts, including labels that were edited after packing. `plan` agrees with one on generated keyframes, with or without `--whole-seconds`.
-- The built program's packed file and report match a plain Python version's byte for byte, on every label of a day at both rates (test/whole_day.py). So does its plan for such a day, in order or shuffled, and its report on a shuffled sample of a day that's packed with starts (test/whole_day_starts.py). So does its plan on whole seconds, for a shuffled day and for the first second of every minute (test/whole_day_seconds.py).
-- A link to the labels or the starts counts as the same file, and either may come from a pipe. One pipe as both inputs is refused before any of it is read (test/run.sh).
-- An output is judged by the file that a link or /dev/stdout leads to, a huge one is refused at once, and a pipe or a device is still written (test/run.sh).
-- When `pack` succeeds, an ordinary output is exactly one whole packed file, by each of its names and however it's redirected (test/redirected.py).
-- A kill, a power loss or a failing disk during `pack` leaves the old packed file or the new one.
+- Links, pipes and /dev/null behave as described above. A huge line that's no label, a terabyte with a false header, and a huge output that can't be replaced are each refused at once.
+- When `pack` succeeds, an ordinary output is exactly one whole packed file, however it's named or redirected. A kill, a power loss or a failing disk during `pack` leaves the old packed file or the new one.
